@@ -1,0 +1,105 @@
+// The state that all connections share: the rooms, and what each guest has yet to be sent. A change
+// runs on a draft, so one that's refused or panics leaves everything as it was.
+import shared_state { SharedState, Table, Tx, Visitor }
+import tasks
+import ./commands { Command }
+import ./room { GuestId, Mail, Refusal, Room }
+import ./seats { Seat, Wish }
+
+const max_outbox_size = 64 << 10  // A guest who falls further behind than this is disconnected.
+const output_added = tasks.Notify.new()
+
+pub shared port Shared = SharedState<Hall>
+
+// If `is_last` is set, the connection ends once the text has been sent.
+pub data Outbox { text: Text = "", is_last: Bool = false }
+
+data Place { room: Text, seat: Seat }
+data Guest { outbox: Outbox = Outbox {}, place: Place? = none }
+
+// A room lasts only while someone is in it, so the listener's limit on connections bounds both
+// tables.
+pub type Hall {
+  guests: Table<GuestId, Guest> = Table(),
+  rooms: Table<Text, Room> = Table(),
+  arrivals: Int = 0,
+}
+
+fn Hall.visit_tables(edit self, edit visitor: Visitor) {
+  @guests.visit(edit visitor)
+  @rooms.visit(edit visitor)
+}
+
+pub fn new() -> SharedState<Hall> { shared_state.new(Hall {}, Hall.visit_tables) }
+
+// Wakes a guest's task when there's something in its outbox.
+pub fn doorbell(guest: GuestId) -> tasks.Notify { output_added.derive(Int(guest)) }
+
+pub fn Hall.arrive(edit self) -> GuestId {
+  @arrivals += 1
+  guest = GuestId(@arrivals)
+  @guests.put(guest, Guest {})
+  guest
+}
+
+pub fn Hall.depart(edit self, edit tx: Tx, guest: GuestId) {
+  var mail = Mail.new()
+  if @guests.at(guest).place is some(place) { @leave(edit mail, guest, place) }
+  @deliver(edit tx, mail)
+  @guests.remove(guest)
+}
+
+pub fn Hall.run(edit self, edit tx: Tx, guest: GuestId, command: Command) fails Refusal {
+  var mail = Mail.new()
+  match command {
+    :join(name, wish) => @join(edit mail, guest, name, wish)
+    :leave => {
+      @leave(edit mail, guest, @place_of(guest))
+      mail.send(guest, "You have left the room.\n")
+    }
+    :quit => @guests.at_to_edit(guest).outbox.close("Good night.\n")
+  }
+
+  @deliver(edit tx, mail)
+}
+
+fn Hall.place_of(self, guest: GuestId) -> Place {
+  @guests.at(guest).place else fail Refusal.not_seated
+}
+
+fn Hall.join(edit self, edit mail: Mail, guest: GuestId, name: Str, wish: Wish) {
+  if @guests.at(guest).place is not none { fail Refusal.already_seated }
+  seat = @rooms.get_or_insert(name, Room.new(name)).join(edit mail, guest, wish)
+  @guests.at_to_edit(guest).place = Place { room: name, seat }
+}
+
+fn Hall.leave(edit self, edit mail: Mail, guest: GuestId, place: Place) {
+  @guests.at_to_edit(guest).place = none
+  @rooms.at_to_edit(place.room).leave(edit mail, place.seat)
+  if @rooms.at(place.room).is_empty() { @rooms.remove(place.room) }
+}
+
+fn Hall.deliver(edit self, edit tx: Tx, mail: Mail) {
+  for letter in mail.letters { @tell(edit tx, letter.to, letter.text) }
+}
+
+pub fn Hall.tell(edit self, edit tx: Tx, guest: GuestId, text: Str) {
+  @guests.at_to_edit(guest).outbox.add(text)
+  tx.wake_all(doorbell(guest))
+}
+
+pub fn Hall.has_output(self, guest: GuestId) -> Bool { @guests.at(guest).outbox.text != "" }
+
+pub fn Hall.take_outbox(edit self, guest: GuestId) -> Outbox {
+  replace(edit @guests.at_to_edit(guest).outbox, Outbox {})
+}
+
+fn Outbox.add(edit self, text: Str) {
+  if @text.size + text.size > max_outbox_size { @close("! You fell too far behind.\n") }
+  if not @is_last { @text.add(text) }
+}
+
+fn Outbox.close(edit self, last_words: Str) {
+  if not @is_last { @text.add(last_words) }
+  @is_last = true
+}

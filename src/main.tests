@@ -1,0 +1,85 @@
+// These tests run the real main on a simulated network and clock.
+import tasks
+import server/scenarios { checkpoint, close, send_sigterm, write_bytes }
+
+fn with_server(scenario: fn()) {
+  scenarios.run(main, settings: ["--listen", "127.0.0.1:8090"], scenario)
+}
+
+// Sends text on the named connection, which stays open, and returns what arrives soon after.
+fn send(connection: Str, text: Str) -> Text {
+  write_bytes(connection, text, 200ms).bytes().utf8_lossy()
+}
+
+fn receive(connection: Str) -> Text { send(connection, "") }
+
+test "players are seated in couples, and hear only of their own room" with scenarios {
+  with_server(() => {
+    expect receive("ann").starts_with("Welcome to the Mop and Broom Waltz.\n")
+    expect send("ann", "join b mop\n").contains("You are B's mop in ballroom.\n")
+    expect send("bob", "join\r\n").contains("You are B's broom in ballroom.\n")
+    expect receive("ann").starts_with("B's broom has arrived.\n")
+
+    expect send("cy", "join b\n").contains("! No such seat is free.")
+    expect send("cy", "join attic b\n").contains("You are B's broom in attic.\n")
+    expect send("ann", "join attic\n") == "! You already have a seat. Say leave first.\n"
+  })
+}
+
+test "a seat is freed by leaving, quitting or hanging up" with scenarios {
+  with_server(() => {
+    _ = send("ann", "join\n")
+    _ = send("bob", "join\n")
+    _ = receive("ann")
+    match each("leave", "quit", "hang up") {
+      "leave" => expect send("bob", "leave\n") == "You have left the room.\n"
+      "quit" => expect write_bytes("bob", "quit\n", 1s).is_closed()
+      else => close("bob")
+    }
+
+    expect receive("ann").starts_with("A's mop has left.\n")
+    expect send("cy", "join\n").contains("You are A's mop in ballroom.\n")
+  })
+}
+
+test "seven players who join at once get six different seats" with scenarios {
+  with_server(() => {
+    replies = simulate(only: [], () => tasks.map_index(7, i => send("player-{i}", "join\n")))
+    expect replies.count(reply => reply.contains("! No such seat is free.")) == 1
+    for seat in ["A's broom", "A's mop", "B's broom", "B's mop", "C's broom", "C's mop"] {
+      expect replies.count(reply => reply.contains("You are {seat} in")) == 1
+    }
+  })
+}
+
+test "a typo is forgiven, and an endless line isn't" with scenarios {
+  with_server(() => {
+    _ = receive("ann")
+    expect send("ann", "\n  \njion\n").starts_with("! I don't know that one.")
+    expect send("ann", "leave\n") == "! You aren't in a room. Say join first.\n"
+
+    reply = write_bytes("ann", "x".repeat(300), 1s)
+    expect reply.bytes() == "! That line is too long. Good night.\n"
+    expect reply.is_closed()
+  })
+}
+
+test "a web page can't take a seat" with scenarios {
+  with_server(() => {
+    path = "x".repeat(each(1, 1000))
+    reply = write_bytes("browser", "POST /{path} HTTP/1.1\r\n\r\njoin\n", 1s)
+    expect reply.is_closed()
+    expect not reply.bytes().contains("You are")
+  })
+}
+
+test "a shutdown says good night, and doesn't wait for players" with scenarios {
+  with_server(() => {
+    _ = send("ann", "join\n")
+    since = checkpoint()
+    send_sigterm()
+    expect since.exit_codes() == [0]
+    expect checkpoint().at - since.at < 1000
+    expect receive("ann") == "! The hall is closing. Good night.\n"
+  })
+}

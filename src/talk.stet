@@ -1,0 +1,75 @@
+// Handles one connection. Only this task writes to its socket, and everything goes through the
+// guest's outbox, so replies and news stay in order and a slow reader delays nobody else.
+import net
+import shared_state
+import tasks
+import server/listener
+import ./commands
+import ./hall { Shared }
+import ./room { GuestId }
+
+const max_line_size = 256
+
+const welcome = """
+  Welcome to the Mop and Broom Waltz.
+  > Say join to take a seat.
+
+  """
+
+pub const options: listener.Options = listener.Options {
+  idle_timeout: 30m,
+  shutdown_timeout: 4s,
+  files_per_connection: 0,
+  memory_per_connection: 128 << 10,  // A full outbox, and one more that's being sent.
+  limits: tasks.Limits { cpu: :per_slice(10s), memory: 2 << 20 },
+}
+
+// However the connection ends, even in a panic, its Visit is dropped and the seat is given up.
+unique type Visit { guest: GuestId } cleanup depart(guest)
+
+fn depart(guest: GuestId) {
+  shared_state.change(Shared, (state, tx) => state.depart(edit tx, guest))
+}
+
+pub fn handle_connection(edit connection: listener.Connection) {
+  visit = Visit { guest: shared_state.change(Shared, (state, _) => state.arrive()) }
+  tell(visit.guest, welcome)
+  loop {
+    outbox = shared_state.change(Shared, (state, _) => state.take_outbox(visit.guest))
+    connection.send(outbox.text)
+    if outbox.is_last { return }
+
+    connection.mark_idle()
+    line = connection.read_line_or(
+      max_line_size,
+      hall.doorbell(visit.guest),
+      () => shared_state.read(Shared, state => state.has_output(visit.guest)),
+    ) else continue
+
+    handle_line(visit.guest, line)
+  }
+}
+
+// A typo mustn't cost a player the dance, so a bad line doesn't close the connection. A browser's
+// request is still shut out: the listener knows its first line, or else that line is too long.
+fn handle_line(guest: GuestId, line: [u8]) {
+  if line.trim().is_empty() { return }
+  command = commands.parse(line) else return tell(guest, "! I don't know that one.\n")
+  shared_state.change(Shared, (state, tx) => state.run(edit tx, guest, command)) catch refusal {
+    tell(guest, "! {refusal.message}\n")
+  }
+}
+
+fn tell(guest: GuestId, text: Str) {
+  shared_state.change(Shared, (state, tx) => state.tell(edit tx, guest, text))
+}
+
+pub fn send_goodbye(socket: net.Conn, reason: listener.EndReason) {
+  match reason {
+    :full => _ = Net.write(socket, "! The hall is full. Try again later.\n")
+    :draining => _ = Net.write(socket, "! The hall is closing. Good night.\n")
+    :idle => _ = Net.write(socket, "! You have been silent for too long. Good night.\n")
+    :too_long => _ = Net.write(socket, "! That line is too long. Good night.\n")
+    :stopped(_) | :closed | :aborted => {}
+  }
+}

@@ -1,0 +1,59 @@
+// Moves all the couples at once. A couple is stopped by a wall, by a square that another couple
+// began the beat on, or by a square that another couple reaches for too. No outcome depends on
+// another, so the order of the couples makes no difference.
+import ./steps { Pose, Step }
+
+pub data Attempt { from: Pose, step: Step }
+
+pub type Outcome = danced(Pose) | hit_wall | bumped
+
+pub fn Outcome.landing(self, from: Pose) -> Pose {
+  if self is :danced(to) { to } else { from }
+}
+
+fn Attempt.needs(self, squares: Pose) -> Bool {
+  @from.overlaps(squares) or (@from.after(@step) is some(target) and target.overlaps(squares))
+}
+
+// What becomes of the attempt at position `own`.
+pub fn resolve(attempts: [Attempt], own: Size) -> Outcome {
+  require own < attempts.size
+
+  spec mine = attempts[own]
+  claim (result is :hit_wall) == (mine.from.after(mine.step) is none)
+  claim if result is :danced(to) { mine.from.after(mine.step) == to }
+  claim (result is :bumped)
+    == (mine.step is not :hold
+      and mine.from.after(mine.step) is some(to)
+      and any other in 0..attempts.size { other != own and attempts[other].needs(to) })
+
+  attempt = attempts[own]
+  target = attempt.from.after(attempt.step) else return :hit_wall
+  if attempt.step is :hold { return :danced(target) }
+
+  for index, other in attempts {
+    if index != own and other.needs(target) { return :bumped }
+  }
+
+  :danced(target)
+}
+
+// Two couples that begin a beat apart finish it apart.
+pub proof fn nobody_is_trampled(attempts: [Attempt], i: Size, j: Size) {
+  require i < attempts.size, j < attempts.size, i != j
+  require not attempts[i].from.overlaps(attempts[j].from)
+
+  claim not resolve(attempts, i)
+    .landing(attempts[i].from)
+    .overlaps(resolve(attempts, j).landing(attempts[j].from))
+}
+
+// If two couples reach for the same square, neither gets it.
+pub proof fn nobody_has_right_of_way(attempts: [Attempt], i: Size, j: Size, a: Pose, b: Pose) {
+  require i < attempts.size, j < attempts.size, i != j
+  require attempts[i].from.after(attempts[i].step) == a
+  require attempts[j].from.after(attempts[j].step) == b
+  require a.overlaps(b)
+
+  claim resolve(attempts, i).landing(attempts[i].from) == attempts[i].from
+}

@@ -1,0 +1,91 @@
+// All the ballroom's dirt. The squares are private, so the only ways to learn of them are
+// `seen_by`, which shows one tool's kind, and `tally`, which is for the end of the dance.
+import random
+import ./seats { Team, Tool }
+import ./square { Mark, Square }
+import ./steps { Pose, Spot, side }
+
+const dusty_squares = 20
+const spills = 14
+
+pub type Floor { squares: [Square; 64] }
+
+fn index_of(spot: Spot) -> Int { spot.y * side + spot.x }
+
+pub fn Floor.new(dusty: [Spot], wet: [Spot]) -> Floor {
+  var squares = [Square.new(false, false); 64]
+  for y in 0..side {
+    for x in 0..side {
+      spot = Spot { x, y }
+      squares[index_of(spot)] = Square.new(dusty.has(spot), wet.has(spot))
+    }
+  }
+
+  Floor { squares }
+}
+
+// Each kind of dirt has a seed of its own, so where one lies says nothing about the other. The
+// couples start on clean squares.
+pub fn deal(dust_seed: u64, spill_seed: u64, starts: [Pose]) -> Floor {
+  Floor.new(scatter(dust_seed, dusty_squares, starts), scatter(spill_seed, spills, starts))
+}
+
+fn scatter(seed: u64, count: Size, starts: [Pose]) -> List<Spot> {
+  everywhere = List.filled_by(side * side, index => Spot { x: index % side, y: index / side })
+  var rng = random.new(seed)
+  rng.sample(everywhere.filter(spot => not starts.any(pose => pose.covers(spot))), count)
+}
+
+pub fn Floor.seen_by(self, tool: Tool, spot: Spot) -> Mark {
+  @squares[index_of(spot)].seen_by(tool)
+}
+
+// A couple sweeps and mops the squares that it finishes a beat on.
+pub fn Floor.work(edit self, team: Team, pose: Pose) {
+  claim every spot: Spot {
+    @squares[index_of(spot)]
+      == if spot == pose.broom {
+        (old @squares)[index_of(spot)].swept()
+      } else if spot == pose.mop {
+        (old @squares)[index_of(spot)].mopped(team)
+      } else {
+        (old @squares)[index_of(spot)]
+      }
+  }
+
+  @squares[index_of(pose.broom)] = @squares[index_of(pose.broom)].swept()
+  @squares[index_of(pose.mop)] = @squares[index_of(pose.mop)].mopped(team)
+}
+
+pub data Tally { cleaned: Int, muddied: Int }
+
+pub fn Floor.tally(self, team: Team) -> Tally {
+  Tally {
+    cleaned: @squares.count(each => each.is_cleaned_by(team)),
+    muddied: @squares.count(each => each.is_muddied_by(team)),
+  }
+}
+
+// A dancer can't tell apart two floors that differ only in the other kind of dirt: they look the
+// same when they're new, and go on looking the same wherever the couples dance.
+pub proof fn new_squares_look_alike(own: Bool, other: Bool) {
+  claim Square.new(own, other).seen_by(:broom) == Square.new(own, not other).seen_by(:broom)
+  claim Square.new(other, own).seen_by(:mop) == Square.new(not other, own).seen_by(:mop)
+}
+
+pub fn floors_stay_alike(
+  tool: Tool,
+  a: Floor,
+  b: Floor,
+  team: Team,
+  pose: Pose,
+  spot: Spot,
+) -> Bool {
+  require a.seen_by(tool, spot) == b.seen_by(tool, spot)
+  claim result
+
+  var a_after = a, b_after = b
+  a_after.work(team, pose)
+  b_after.work(team, pose)
+  a_after.seen_by(tool, spot) == b_after.seen_by(tool, spot)
+}

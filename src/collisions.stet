@@ -16,7 +16,7 @@ fn Attempt.needs(self, squares: Pose) -> Bool {
 }
 
 // What becomes of the attempt at position `own`.
-pub fn resolve(attempts: [Attempt], own: Size) -> Outcome {
+fn resolve(attempts: [Attempt], own: Size) -> Outcome {
   require own < attempts.size
 
   spec mine = attempts[own]
@@ -38,14 +38,22 @@ pub fn resolve(attempts: [Attempt], own: Size) -> Outcome {
   :danced(target)
 }
 
-// Two couples that begin a beat apart finish it apart.
-pub proof fn nobody_is_trampled(attempts: [Attempt], i: Size, j: Size) {
-  require i < attempts.size, j < attempts.size, i != j
-  require not attempts[i].from.overlaps(attempts[j].from)
+pub fn resolve_all(attempts: [Attempt]) -> List<Outcome> {
+  claim result.size == attempts.size
+  claim every at, attempt in attempts {
+    if result[at] is :danced(to) { attempt.from.after(attempt.step) == to }
+  }
 
-  claim not resolve(attempts, i)
-    .landing(attempts[i].from)
-    .overlaps(resolve(attempts, j).landing(attempts[j].from))
+  // Two couples that begin a beat apart finish it apart.
+  claim every i, one in attempts {
+    every j, other in attempts {
+      if i != j and not one.from.overlaps(other.from) {
+        not result[i].landing(one.from).overlaps(result[j].landing(other.from))
+      }
+    }
+  }
+
+  List.filled_by(attempts.size, own => resolve(attempts, own))
 }
 
 // If two couples reach for the same square, neither gets it.

@@ -1,9 +1,5 @@
 import ./steps { pose }
 
-fn resolve_all(attempts: [Attempt]) -> List<Outcome> {
-  List.filled_by(attempts.size, own => resolve(attempts, own))
-}
-
 test "couples that reach for one square both stay, and a third dances on" {
   attempts = [
     Attempt { from: pose((2, 3), (1, 3)), step: :e },

@@ -1,0 +1,160 @@
+// One dance: where the couples stand, whose turn it is and what they've chosen. It knows nothing of
+// the dirt, so whatever it reveals is safe to tell everyone.
+import ./bar { Beat, Call, Role, call_for, has_a_say }
+import ./collisions { Attempt, Outcome, resolve_all }
+import ./seats { Seat, Team, Tool }
+import ./steps { Pose, Step, pose }
+
+pub const bars = 12
+
+pub type BeatCount = Int where 0 <= it <= 3 * bars
+
+// The choices are private, because they're secret until the beat is played.
+pub type Couple {
+  pub readonly team: Team,
+  pub readonly pose: Pose,
+  leader_choice: Step? = none,
+  follower_choice: Step? = none,
+}
+
+fn Couple.choice_of(self, role: Role) -> Step? {
+  if role is :leader { @leader_choice } else { @follower_choice }
+}
+
+fn Couple.call(self, beat: Beat) -> Call { call_for(beat, @leader_choice, @follower_choice) }
+
+pub type Dance {
+  pub readonly leader: Tool,
+  pub readonly couples: List<Couple>,
+  pub readonly beats_played: BeatCount = 0,
+}
+  // No two couples ever share a square.
+  claim every i in 0..@couples.size {
+    every j in 0..@couples.size {
+      if i != j { not @couples[i].pose.overlaps(@couples[j].pose) }
+    }
+  }
+
+// The couples start in a pinwheel, each with its broom facing away from the wall.
+pub fn start_of(team: Team) -> Pose {
+  match team {
+    :a => pose((1, 2), (0, 2))
+    :b => pose((6, 5), (7, 5))
+    :c => pose((5, 1), (5, 0))
+  }
+}
+
+pub fn Dance.new(teams: [Team], leader: Tool) -> Dance {
+  var couples = List<Couple>()
+  if teams.has(:a) { couples.push(Couple { team: :a, pose: start_of(:a) }) }
+  if teams.has(:b) { couples.push(Couple { team: :b, pose: start_of(:b) }) }
+  if teams.has(:c) { couples.push(Couple { team: :c, pose: start_of(:c) }) }
+  Dance { leader, couples }
+}
+
+pub fn Dance.bar_number(self) -> Int { @beats_played / 3 + 1 }
+
+pub fn Dance.beat(self) -> Beat {
+  match @beats_played % 3 {
+    0 => :first
+    1 => :second
+    else => :third
+  }
+}
+
+pub fn Dance.is_over(self) -> Bool { @beats_played == 3 * bars }
+
+pub fn Dance.role_of(self, tool: Tool) -> Role {
+  if tool == @leader { :leader } else { :follower }
+}
+
+fn Dance.position_of(self, team: Team) -> Size {
+  @couples.find_where(couple => couple.team == team) else panic("the couple isn't in this dance")
+}
+
+pub fn Dance.couple(self, team: Team) -> read Couple { @couples[@position_of(team)] }
+
+fn Couple.awaits(self, role: Role, beat: Beat) -> Bool {
+  has_a_say(role, beat) and @choice_of(role) is none
+}
+
+// Whether this dancer has yet to choose a step for this beat.
+pub fn Dance.awaits(self, seat: Seat) -> Bool {
+  @couple(seat.team).awaits(@role_of(seat.tool), @beat())
+}
+
+pub fn Dance.has_every_choice(self) -> Bool {
+  @couples.all(each => not each.awaits(:leader, @beat()) and not each.awaits(:follower, @beat()))
+}
+
+// Returns false if it isn't this dancer's turn, or they've chosen already.
+pub fn Dance.choose(edit self, seat: Seat, step: Step) -> Bool {
+  claim result == (old self).awaits(seat)
+  claim @leader == old @leader and @beats_played == old @beats_played
+
+  // Only this dancer's choice changes, and no other module can read that.
+  claim @couples.size == old @couples.size
+  claim every at, before in old @couples {
+    @couples[at]
+      == if not result or at != (old self).position_of(seat.team) {
+        before
+      } else if seat.tool == @leader {
+        Couple { ..before, leader_choice: step }
+      } else {
+        Couple { ..before, follower_choice: step }
+      }
+  }
+
+  if not @awaits(seat) { return false }
+
+  at = @position_of(seat.team)
+  match @role_of(seat.tool) {
+    :leader => @couples[at].leader_choice = step
+    :follower => @couples[at].follower_choice = step
+  }
+
+  true
+}
+
+// What one couple did on a beat.
+pub data Report { team: Team, call: Call, outcome: Outcome }
+
+// Plays the beat with the choices that have been made. Returns a report for each couple, in order.
+pub fn Dance.play_beat(edit self) -> List<Report> {
+  require not @is_over()
+
+  claim @beats_played == old @beats_played + 1 and @leader == old @leader
+  claim @couples.size == old @couples.size and result.size == @couples.size
+
+  // A couple dances the whole step that was called, or both partners stay where they were.
+  claim every at, before in old @couples {
+    @couples[at].team == before.team
+      and result[at].team == before.team
+      and result[at].call == before.call((old self).beat())
+      and if result[at].outcome is :danced(_) {
+        before.pose.after(before.call((old self).beat()).step_to_try()) == @couples[at].pose
+      } else {
+        @couples[at].pose == before.pose
+      }
+  }
+
+  // No choice is carried over to the next beat.
+  claim every couple in @couples {
+    couple.leader_choice is none and couple.follower_choice is none
+  }
+
+  beat = @beat()
+  attempts = @couples.map(each => Attempt { from: each.pose, step: each.call(beat).step_to_try() })
+  outcomes = resolve_all(attempts)
+  reports = List.filled_by(@couples.size, at => {
+    Report { team: @couples[at].team, call: @couples[at].call(beat), outcome: outcomes[at] }
+  })
+
+  @couples = List.filled_by(@couples.size, at => @couples[at].after(reports[at]))
+  @beats_played += 1
+  reports
+}
+
+fn Couple.after(self, report: Report) -> Couple {
+  Couple { ..self, pose: report.outcome.landing(@pose), leader_choice: none, follower_choice: none }
+}

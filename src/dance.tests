@@ -1,0 +1,47 @@
+const a_broom = Seat { team: :a, tool: :broom }
+const a_mop = Seat { team: :a, tool: :mop }
+
+test "the leader plays the first step, the follower the second, and both the third" {
+  tool = each(Tool.all)
+  leader = Seat { team: :a, tool }
+  var dance = Dance.new([:a, :b], tool)
+  expect not dance.choose(leader.partner(), :s)
+  expect dance.choose(leader, :e)
+  expect not dance.choose(leader, :n)
+  expect not dance.has_every_choice()
+  expect dance.choose(Seat { team: :b, tool }, :hold)
+  expect dance.has_every_choice()
+  _ = dance.play_beat()
+  expect dance.couple(:a).pose == pose((2, 2), (1, 2))
+
+  expect not dance.choose(leader, :n)
+  expect dance.choose(leader.partner(), :s)
+  _ = dance.play_beat()
+  expect dance.couple(:a).pose == pose((2, 3), (1, 3))
+
+  expect dance.choose(leader, :cw) and dance.choose(leader.partner(), :cw)
+  _ = dance.play_beat()
+  expect dance.couple(:a).pose == pose((1, 4), (1, 3))
+  expect dance.bar_number() == 2 and dance.beat() == :first
+}
+
+test "a couple stays put unless both choose the same third step" {
+  var dance = Dance.new([:a, :c], :broom)
+  for _ in 0..2 { expect dance.play_beat()[0].call == :late }
+
+  expect dance.choose(a_broom, :e)
+  is_mop_late = each(false, true)
+  if not is_mop_late { expect dance.choose(a_mop, :s) }
+  expect dance.play_beat()[0].call == if is_mop_late { :late } else { :stumble(:e, :s) }
+  expect dance.couple(:a).pose == start_of(:a)
+}
+
+test "a dance is twelve bars of three beats" {
+  var dance = Dance.new([:a, :b, :c], :mop)
+  for _ in 0..36 {
+    expect not dance.is_over()
+    _ = dance.play_beat()
+  }
+
+  expect dance.is_over()
+}

@@ -2,6 +2,7 @@
 // the dirt, so whatever it reveals is safe to tell everyone.
 import ./bar { Beat, Call, Role, call_for, has_a_say }
 import ./collisions { Attempt, Outcome, resolve_all }
+import ./figures { Card }
 import ./seats { Seat, Team, Tool }
 import ./steps { Pose, Step, pose }
 
@@ -13,6 +14,7 @@ pub type BeatCount = Int where 0 <= it <= 3 * bars
 pub type Couple {
   pub readonly team: Team,
   pub readonly pose: Pose,
+  pub readonly card: Card = Card {},
   leader_choice: Step? = none,
   follower_choice: Step? = none,
 }
@@ -138,6 +140,18 @@ pub fn Dance.play_beat(edit self) -> List<Report> {
       }
   }
 
+  // A step goes on a couple's card just when they called it and it took them where it should.
+  claim every at, before in old @couples {
+    @couples[at].card.steps
+      == before.card.steps + [
+        if result[at].call is :step(step) and before.pose.after(step) == @couples[at].pose {
+          some(step)
+        } else {
+          none
+        },
+      ]
+  }
+
   // No choice is carried over to the next beat.
   claim every couple in @couples {
     couple.leader_choice is none and couple.follower_choice is none
@@ -156,5 +170,15 @@ pub fn Dance.play_beat(edit self) -> List<Report> {
 }
 
 fn Couple.after(self, report: Report) -> Couple {
-  Couple { ..self, pose: report.outcome.landing(@pose), leader_choice: none, follower_choice: none }
+  danced: Step? = if (report.call, report.outcome) is (:step(step), :danced(_)) {
+    step
+  } else {
+    none
+  }
+
+  Couple {
+    team: @team,
+    pose: report.outcome.landing(@pose),
+    card: Card { steps: @card.steps + [danced] },
+  }
 }

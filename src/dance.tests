@@ -45,3 +45,17 @@ test "a dance is twelve bars of three beats" {
 
   expect dance.is_over()
 }
+
+test "a figure counts only if every step of it was danced" {
+  var dance = Dance.new([:a, :b], :broom)
+  for step in [Step.n, Step.e] {  // The third glide north meets the wall.
+    for _ in 0..3 {
+      for seat in [a_broom, a_mop] { _ = dance.choose(seat, step) }
+      _ = dance.play_beat()
+    }
+  }
+
+  expect dance.couple(:a).card.steps == [:n, :n, none, :e, :e, :e]
+  expect dance.couple(:a).card.figures() == [:promenade]
+  expect dance.couple(:b).card.steps.all(step => step is none)
+}

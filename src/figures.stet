@@ -1,0 +1,63 @@
+// The dance figures. Each fills one bar, so its first two steps are a hint at the secret third.
+import ./steps { Step }
+
+pub table Figure | title: Str     | example: Str  | recipe: Str {
+  promenade      | "promenade"    | "e e e"       | "three glides the same way"
+  chasse         | "chasse"       | "e s e"       | "glide, glide to one side, glide on"
+  half_box       | "half box"     | "e s w"       | "glide, glide to one side, glide back"
+  corner         | "corner"       | "e cw s"      | "glide, turn, glide the way you turned"
+  whisk          | "whisk"        | "e swap w"    | "glide, swap, glide back"
+  hesitation     | "hesitation"   | "e hold e"    | "glide, hold, glide on"
+  natural_turn   | "natural turn" | "cw cw cw"    | "three turns clockwise"
+  reverse_turn   | "reverse turn" | "ccw ccw ccw" | "three turns counterclockwise"
+}
+
+fn heading(step: Step) -> (Int, Int) { (step.dx, step.dy) }
+
+fn figure_of(first: Step, second: Step, third: Step) -> Figure? {
+  // Standing about earns nothing.
+  claim if first is :hold or third is :hold { result is none }
+
+  if (first, second, third) is (:cw, :cw, :cw) { return :natural_turn }
+  if (first, second, third) is (:ccw, :ccw, :ccw) { return :reverse_turn }
+  if first is not :n | :e | :s | :w { return none }
+
+  back = (-first.dx, -first.dy)
+  right = (-first.dy, first.dx)
+  left = (first.dy, -first.dx)
+  goes_aside = heading(second) == left or heading(second) == right
+  match second {
+    :hold if third == first => :hesitation
+    :swap if heading(third) == back => :whisk
+    :cw if heading(third) == right => :corner
+    :ccw if heading(third) == left => :corner
+    _ if second == first and third == first => :promenade
+    _ if goes_aside and third == first => :chasse
+    _ if goes_aside and heading(third) == back => :half_box
+    else => none
+  }
+}
+
+// What a couple danced on each beat so far. A beat on which they were stopped, stumbled or were
+// late has none.
+pub data Card { steps: List<Step?> = [] }
+
+// Bars count from 0 here.
+fn Card.figure_in(self, bar: Size) -> Figure? {
+  require bar < @steps.size / 3
+
+  // One missed beat spoils the bar.
+  claim if any beat in 0..3 { @steps[3 * bar + beat] is none } { result is none }
+
+  figure_of(try @steps[3 * bar], try @steps[3 * bar + 1], try @steps[3 * bar + 2])
+}
+
+pub fn Card.figures(self) -> List<Figure> {
+  List.filled_by(@steps.size / 3, bar => bar).filter_map(bar => @figure_in(bar))
+}
+
+// The figure that the latest beat completed, if it did.
+pub fn Card.just_completed(self) -> Figure? {
+  if @steps.is_empty() or @steps.size % 3 != 0 { return none }
+  @figure_in(@steps.size / 3 - 1)
+}

@@ -3,7 +3,7 @@
 import random
 import ./seats { Team, Tool }
 import ./square { Mark, Square }
-import ./steps { Pose, Spot, side }
+import ./steps { Pose, Spot, all_spots, side }
 
 const dusty_squares = 20
 const spills = 14
@@ -31,9 +31,8 @@ pub fn deal(dust_seed: u64, spill_seed: u64, starts: [Pose]) -> Floor {
 }
 
 fn scatter(seed: u64, count: Size, starts: [Pose]) -> List<Spot> {
-  everywhere = List.filled_by(side * side, index => Spot { x: index % side, y: index / side })
   var rng = random.new(seed)
-  rng.sample(everywhere.filter(spot => not starts.any(pose => pose.covers(spot))), count)
+  rng.sample(all_spots().filter(spot => not starts.any(pose => pose.covers(spot))), count)
 }
 
 pub fn Floor.seen_by(self, tool: Tool, spot: Spot) -> Mark {

@@ -23,6 +23,11 @@ pub fn Seat.partner(self) -> Seat { Seat { team: @team, tool: @tool.other() } }
 
 pub fn Seat.title(self) -> Text { "{@team.letter}'s {@tool.name}" }
 
+// How the dancer appears in a picture of the floor.
+pub fn Seat.symbol(self) -> Text {
+  if @tool is :broom { @team.letter } else { @team.letter.lower_ascii() }
+}
+
 pub fn all_seats() -> List<Seat> {
   var seats = List<Seat>()
   for team in Team.all {

@@ -8,6 +8,11 @@ pub type Coordinate = Int where 0 <= it < side
 // A square of the floor. x grows to the east, and y to the south.
 pub data Spot { x: Coordinate, y: Coordinate }
 
+// Every square, row by row.
+pub fn all_spots() -> List<Spot> {
+  List.filled_by(side * side, index => Spot { x: index % side, y: index / side })
+}
+
 fn Spot.shifted(self, dx: Int, dy: Int) -> Spot? {
   Spot { x: try Coordinate.of(@x + dx), y: try Coordinate.of(@y + dy) }
 }

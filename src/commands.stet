@@ -1,5 +1,6 @@
 // The lines that a player can send.
 import ./seats { Team, Tool, Wish }
+import ./steps { Step }
 
 const default_room = "ballroom"
 
@@ -7,15 +8,18 @@ const default_room = "ballroom"
 pub type RoomName = Text
   where 1 <= it.size <= 32 and it.bytes.all(byte => byte is 'a'..='z' | '0'..='9' | '-')
 
-pub type Command = join(room: RoomName, wish: Wish) | leave | quit
+pub type Command = join(room: RoomName, wish: Wish) | ready | step(Step) | look | leave | quit
 
 pub fn parse(line: [u8]) -> Command? {
   text = (try line.utf8()).lower_ascii()
   words = text.words().list()
   match words {
     ["join", ..] => parse_join(words[1..])
+    ["ready"] => :ready
+    ["look"] => :look
     ["leave"] => :leave
     ["quit"] => :quit
+    [word] => :step(try Step.from_name(word))
     else => none
   }
 }
@@ -43,3 +47,5 @@ expect parse("join") == :join("ballroom", Wish {})
 expect parse(" JOIN Mop attic b") == :join("attic", Wish { team: :b, tool: :mop })
 expect parse(each("join mop broom", "join a b", "join attic cellar", "join at\u{1b}tic")) is none
 expect parse("join {"x".repeat(33)}") is none
+expect parse("CCW\r") == :step(:ccw)
+expect parse(each("n e", "ne", "ready now")) is none

@@ -85,10 +85,6 @@ pub fn Dance.awaits(self, seat: Seat) -> Bool {
   @couple(seat.team).awaits(@role_of(seat.tool), @beat())
 }
 
-pub fn Dance.has_every_choice(self) -> Bool {
-  @couples.all(each => not each.awaits(:leader, @beat()) and not each.awaits(:follower, @beat()))
-}
-
 // Returns false if it isn't this dancer's turn, or they've chosen already.
 pub fn Dance.choose(edit self, seat: Seat, step: Step) -> Bool {
   claim result == (old self).awaits(seat)

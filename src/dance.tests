@@ -1,6 +1,10 @@
 const a_broom = Seat { team: :a, tool: :broom }
 const a_mop = Seat { team: :a, tool: :mop }
 
+fn Dance.has_every_choice(self) -> Bool {
+  @couples.all(couple => Tool.all.all(tool => not @awaits(Seat { team: couple.team, tool })))
+}
+
 test "the leader plays the first step, the follower the second, and both the third" {
   tool = each(Tool.all)
   leader = Seat { team: :a, tool }

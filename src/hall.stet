@@ -3,6 +3,7 @@
 import shared_state { SharedState, Table, Tx, Visitor }
 import tasks
 import ./commands { Command }
+import ./game { Seeds }
 import ./room { GuestId, Mail, Refusal, Room }
 import ./seats { Seat, Wish }
 
@@ -53,6 +54,21 @@ pub fn Hall.run(edit self, edit tx: Tx, guest: GuestId, command: Command) fails 
   var mail = Mail.new()
   match command {
     :join(name, wish) => @join(edit mail, guest, name, wish)
+    :ready => {
+      place = @place_of(guest)
+      @rooms.at_to_edit(place.room).mark_ready(edit mail, place.seat)
+      @advance(edit mail, place.room)
+    }
+    :step(step) => {
+      place = @place_of(guest)
+      @rooms.at_to_edit(place.room).choose(place.seat, step)
+      mail.send(guest, "You choose {step.name}.\n")
+      @advance(edit mail, place.room)
+    }
+    :look => {
+      place = @place_of(guest)
+      mail.send(guest, @rooms.at(place.room).view(place.seat))
+    }
     :leave => {
       @leave(edit mail, guest, @place_of(guest))
       mail.send(guest, "You have left the room.\n")
@@ -76,8 +92,15 @@ fn Hall.join(edit self, edit mail: Mail, guest: GuestId, name: Str, wish: Wish) 
 fn Hall.leave(edit self, edit mail: Mail, guest: GuestId, place: Place) {
   @guests.at_to_edit(guest).place = none
   @rooms.at_to_edit(place.room).leave(edit mail, place.seat)
+  @advance(edit mail, place.room)
   if @rooms.at(place.room).is_empty() { @rooms.remove(place.room) }
 }
+
+fn Hall.advance(edit self, edit mail: Mail, room: Str) {
+  @rooms.at_to_edit(room).advance(edit mail, Seeds { dust: new_seed(), spills: new_seed() })
+}
+
+fn new_seed() -> u64 { u64(Random.below(Int.max_value())) }
 
 fn Hall.deliver(edit self, edit tx: Tx, mail: Mail) {
   for letter in mail.letters { @tell(edit tx, letter.to, letter.text) }

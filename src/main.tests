@@ -83,3 +83,76 @@ test "a shutdown says good night, and doesn't wait for players" with scenarios {
     expect receive("ann") == "! The hall is closing. Good night.\n"
   })
 }
+
+const four = ["a broom", "a mop", "b broom", "b mop"]
+const six = ["a broom", "a mop", "b broom", "b mop", "c broom", "c mop"]
+
+// Each player's connection is named for the seat that they ask for.
+fn seat_and_ready(players: [Str]) {
+  for player in players { _ = send(player, "join {player}\n") }
+  for player in players { _ = send(player, "ready\n") }
+  for player in players { _ = receive(player) }
+}
+
+// Steps away from the wall in the first bar, and then only turns. Returns all that was heard.
+fn spin_to_the_end(player: Str) -> Text {
+  inward = match player[0] {
+    'a' => "e"
+    'b' => "w"
+    else => "s"
+  }
+
+  var heard = "", line = "look\n"
+  while not heard.contains("The music ends.") {
+    text = send(player, line)
+    heard.add(text)
+    step = if heard.contains("Bar 2 ") {
+      "cw"
+    } else if heard.contains("second beat") {
+      "hold"
+    } else {
+      inward
+    }
+
+    line = if text.ends_with("swap hold\n") { "{step}\n" } else { "" }
+  }
+
+  heard
+}
+
+test "three couples who all play at once dance to the end" with scenarios {
+  with_server(() => {
+    seat_and_ready(six)
+    transcripts = tasks.map(six, player => spin_to_the_end(player))
+    for at, heard in transcripts {
+      expect heard.count("That's a natural turn!") == 3 * 11
+      expect heard.count("1 figure and 10 repeats.") == 3
+      expect heard.contains("*") == six[at].ends_with("broom")
+      expect heard.contains("~") == six[at].ends_with("mop")
+    }
+  })
+}
+
+test "a step is taken only in a dance, in turn and once" with scenarios {
+  with_server(() => {
+    seat_and_ready(four)
+    _ = send("latecomer", "join\n")
+    expect send("latecomer", "n\n").starts_with("! You aren't dancing.")
+    expect send("a mop", "s\n").contains("! You have no step to choose now.")
+    expect send("a broom", "e\n").ends_with("You choose e.\n")
+    expect send("a broom", "n\n").starts_with("! You have no step to choose now.")
+    expect send("a broom", "ready\n") == "! You're already dancing.\n"
+    expect send("b broom", "w\n").contains("A glides east.\nB glides west.\nBar 1 of 12, second")
+    expect receive("latecomer") == "\nA glides east.\nB glides west.\n"
+  })
+}
+
+test "nobody waits for a dancer who hung up, or takes their seat" with scenarios {
+  with_server(() => {
+    seat_and_ready(four)
+    _ = send("a broom", "e\n")
+    close("b broom")
+    expect receive("a broom").contains("A glides east.\nB misses the beat.\n")
+    expect send("b mop", "leave\njoin b broom\n").contains("! No such seat is free.")
+  })
+}

@@ -1,5 +1,8 @@
 // One ballroom and the players in it. It uses no ports: what it has to say goes into a Mail.
-import ./seats { Seat, Wish, all_seats }
+import ./game { Game, Seeds }
+import ./news
+import ./seats { Seat, Team, Tool, Wish, all_seats }
+import ./steps { Step }
 
 pub type GuestId = distinct Int
 
@@ -15,11 +18,20 @@ pub table Refusal | message: Str {
   no_seat         | "No such seat is free. Ask for another, or another room."
   already_seated  | "You already have a seat. Say leave first."
   not_seated      | "You aren't in a room. Say join first."
+  not_dancing     | "You aren't dancing. Say ready to be in the next dance."
+  already_ready   | "You're already down for the next dance."
+  already_dancing | "You're already dancing."
+  not_your_turn   | "You have no step to choose now. Wait for the beat."
 }
 
-data Member { guest: GuestId }
+data Member { guest: GuestId, is_ready: Bool = false }
 
-pub type Room { name: Text, members: Map<Seat, Member> = Map() }
+pub type Room {
+  name: Text,
+  members: Map<Seat, Member> = Map(),
+  next_leader: Tool = :broom,
+  game: Game? = none,
+}
 
 pub fn Room.new(name: Str) -> Room { Room { name } }
 
@@ -29,19 +41,118 @@ pub fn Room.join(edit self, edit mail: Mail, guest: GuestId, wish: Wish) -> Seat
   seat = @free_seat(wish) else fail Refusal.no_seat
   @announce(edit mail, "{seat.title()} has arrived.\n")
   @members[seat] = Member { guest }
-  mail.send(guest, "You are {seat.title()} in {@name}.\n")
+  mail.send(guest, "You are {seat.title()} in {@name}.\n{@view(seat)}")
   seat
 }
 
-// Prefers a seat that completes a couple.
+// Prefers a seat that completes a couple. A seat in the dance stays closed even if it's empty, or a
+// broom could come back as a mop and see both kinds of dirt.
 fn Room.free_seat(self, wish: Wish) -> Seat? {
-  free = all_seats().filter(seat => wish.allows(seat) and not @members.has(seat))
+  free = all_seats()
+    .filter(seat => wish.allows(seat) and not @members.has(seat) and not @is_dancing(seat))
   free.first_where(seat => @members.has(seat.partner())) else free.first()
 }
 
 pub fn Room.leave(edit self, edit mail: Mail, seat: Seat) {
   @members.swap_remove(seat)
   @announce(edit mail, "{seat.title()} has left.\n")
+}
+
+fn Room.is_dancing(self, seat: Seat) -> Bool {
+  @game is some(game) and game.dance.couples.any(couple => couple.team == seat.team)
+}
+
+// The seats in the dance whose players are still here.
+fn Room.dancers(self) -> List<Seat> { @members.keys().filter(seat => @is_dancing(seat)) }
+
+pub fn Room.mark_ready(edit self, edit mail: Mail, seat: Seat) {
+  if @is_dancing(seat) { fail Refusal.already_dancing }
+  edit member = @members.get(seat) else panic("the seat is empty")
+  if member.is_ready { fail Refusal.already_ready }
+  member.is_ready = true
+  @announce(edit mail, "{seat.title()} is ready.\n")
+}
+
+// This takes no Mail, because nobody is to hear of a choice before the beat is played.
+pub fn Room.choose(edit self, seat: Seat, step: Step) {
+  if not @is_dancing(seat) { fail Refusal.not_dancing }
+  edit game = @game else panic("there's no dance")
+  if not game.choose(seat, step) { fail Refusal.not_your_turn }
+}
+
+// A dancer sees the floor. Anyone else sees only who is here.
+pub fn Room.view(self, seat: Seat) -> Text {
+  if @game is some(game) and @is_dancing(seat) { return game.screen(seat) }
+
+  present = all_seats().filter(each => @members.has(each))
+  names = present.map(each => each.title() + if @is_ready(each) { " (ready)" } else { "" })
+  status = if @game is none {
+    "A dance needs two couples who are ready."
+  } else {
+    "A dance is under way."
+  }
+
+  prompt = if @is_ready(seat) { "" } else { "> Say ready to be in the next dance.\n" }
+  "Here: {names.join(", ")}.\n{status}\n{prompt}"
+}
+
+fn Room.is_ready(self, seat: Seat) -> Bool {
+  @members.get(seat) is some(member) and member.is_ready
+}
+
+fn Room.ready_teams(self) -> List<Team> {
+  Team.all.filter(team => Tool.all.all(tool => @is_ready(Seat { team, tool })))
+}
+
+// Starts a dance, or plays beats, until somebody has to be waited for. Call it after each change.
+pub fn Room.advance(edit self, edit mail: Mail, seeds: Seeds) {
+  if @game is not none and @dancers().is_empty() {
+    @announce(edit mail, "The dancers have all gone, and the music stops.\n")
+    @end_dance(edit mail)
+  }
+
+  while @has_every_choice() { @play_beat(edit mail) }
+
+  if @game is none and @ready_teams().size >= 2 and @members.size == 2 * @ready_teams().size {
+    @start_dance(edit mail, seeds)
+  }
+}
+
+// Nobody waits for a dancer who has left.
+fn Room.has_every_choice(self) -> Bool {
+  @game is some(game) and not @dancers().any(seat => game.dance.awaits(seat))
+}
+
+fn Room.start_dance(edit self, edit mail: Mail, seeds: Seeds) {
+  teams = @ready_teams()
+  game = Game.new(teams, @next_leader, seeds)
+  @announce(edit mail, news.opening(game.dance))
+  @game = game
+  @next_leader = @next_leader.other()
+  for seat, edit member in @members {
+    if teams.has(seat.team) { member.is_ready = false }
+  }
+
+  @show_floor(edit mail)
+}
+
+fn Room.play_beat(edit self, edit mail: Mail) {
+  edit game = @game else panic("there's no dance")
+  text = game.play_beat()
+  is_over = game.dance.is_over()
+  @announce(edit mail, "\n{text}")
+  if is_over { @end_dance(edit mail) } else { @show_floor(edit mail) }
+}
+
+fn Room.end_dance(edit self, edit mail: Mail) {
+  @game = none
+  for seat, member in @members { mail.send(member.guest, "\n{@view(seat)}") }
+}
+
+fn Room.show_floor(self, edit mail: Mail) {
+  for seat, member in @members {
+    if @is_dancing(seat) { mail.send(member.guest, @view(seat)) }
+  }
 }
 
 fn Room.announce(self, edit mail: Mail, text: Str) {

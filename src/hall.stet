@@ -4,7 +4,7 @@ import shared_state { SharedState, Table, Tx, Visitor }
 import tasks
 import ./commands { Command }
 import ./game { Seeds }
-import ./room { GuestId, Mail, Refusal, Room }
+import ./room { Cue, GuestId, Mail, Refusal, Room }
 import ./seats { Seat, Wish }
 
 const max_outbox_size = 64 << 10  // A guest who falls further behind than this is disconnected.
@@ -21,6 +21,7 @@ data Guest { outbox: Outbox = Outbox {}, place: Place? = none }
 // A room lasts only while someone is in it, so the listener's limit on connections bounds both
 // tables.
 pub type Hall {
+  beat_time: Duration,
   guests: Table<GuestId, Guest> = Table(),
   rooms: Table<Text, Room> = Table(),
   arrivals: Int = 0,
@@ -31,7 +32,9 @@ fn Hall.visit_tables(edit self, edit visitor: Visitor) {
   @rooms.visit(edit visitor)
 }
 
-pub fn new() -> SharedState<Hall> { shared_state.new(Hall {}, Hall.visit_tables) }
+pub fn new(beat_time: Duration) -> SharedState<Hall> {
+  shared_state.new(Hall { beat_time }, Hall.visit_tables)
+}
 
 // Wakes a guest's task when there's something in its outbox.
 pub fn doorbell(guest: GuestId) -> tasks.Notify { output_added.derive(Int(guest)) }
@@ -97,10 +100,29 @@ fn Hall.leave(edit self, edit mail: Mail, guest: GuestId, place: Place) {
 }
 
 fn Hall.advance(edit self, edit mail: Mail, room: Str) {
-  @rooms.at_to_edit(room).advance(edit mail, Seeds { dust: new_seed(), spills: new_seed() })
+  seeds = Seeds { dust: new_seed(), spills: new_seed() }
+  cue = Cue { now: Clock.monotonic(), beat_time: @beat_time, seeds }
+  @rooms.at_to_edit(room).advance(edit mail, cue)
 }
 
 fn new_seed() -> u64 { u64(Random.below(Int.max_value())) }
+
+pub fn Hall.due_rooms(self, now: MonotonicTime) -> List<Text> {
+  @rooms.keys_where((_, room) => room.is_due(now))
+}
+
+pub fn Hall.hurry(edit self, edit tx: Tx, room: Str) {
+  var mail = Mail.new()
+  if @rooms.has(room) { @advance(edit mail, room) }  // It may have emptied since it fell due.
+  @deliver(edit tx, mail)
+}
+
+pub fn Hall.abandon_dance(edit self, edit tx: Tx, name: Str) {
+  var mail = Mail.new()
+  edit room = @rooms.get_to_edit(name) else return
+  room.abandon_dance(edit mail, "The server has had a fault")
+  @deliver(edit tx, mail)
+}
 
 fn Hall.deliver(edit self, edit tx: Tx, mail: Mail) {
   for letter in mail.letters { @tell(edit tx, letter.to, letter.text) }

@@ -5,16 +5,21 @@ import net
 import tasks
 import server/listener
 import ./hall { Shared }
+import ./metronome
 import ./talk
 
+// The longest keeps a dancer's turns well within a connection's idle timeout.
+type BeatTime = Duration where 1s <= it <= 5m, "has to be from 1s to 5m"
+
 data Options is cli.Cli {
-  listen: net.Address,  // where players connect
+  listen: net.Address,   // where players connect
+  beat: BeatTime = 30s,  // how long a beat waits for a slow dancer
 }
 
 // The exit code is 2 for a bad option, and 1 for any other failure.
 fn main() {
-  Options { listen: address } = cli.read<Options>("waltz")
-  with Shared = hall.new() {
+  Options { listen: address, beat } = cli.read<Options>("waltz")
+  with Shared = hall.new(beat) {
     has_listened = listener.serve(
       address.host,
       address.port,
@@ -22,6 +27,7 @@ fn main() {
       port => Console.line("listening on {address.line_with_port(port)}"),
       connection => talk.handle_connection(edit connection),
       talk.send_goodbye,
+      background: metronome.run,
     )
     if not has_listened { tasks.quit(1) }
   }

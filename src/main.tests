@@ -156,3 +156,21 @@ test "nobody waits for a dancer who hung up, or takes their seat" with scenarios
     expect send("b mop", "leave\njoin b broom\n").contains("! No such seat is free.")
   })
 }
+
+test "a quiet player holds up neither the start nor the dance" with scenarios {
+  with_server(() => {
+    _ = send("wallflower", "join c\n")
+    seat_and_ready(four)
+    _ = tasks.sleep(25s)
+    expect receive("a mop") == ""
+
+    _ = tasks.sleep(5s)
+    expect receive("a mop").starts_with("The music starts for A and B.")
+
+    _ = tasks.sleep(30s * 36)
+    heard = receive("wallflower")
+    expect heard.count("A misses the beat.") == 36
+    expect heard.contains("A and B share the win!")
+    expect not heard.contains("|")  // Someone who sits out sees no picture, so can't tell tales.
+  })
+}

@@ -4,9 +4,10 @@ import ./scores { Score, winners }
 import ./seats { Seat }
 import ./steps { Step }
 
-pub fn opening(dance: Dance) -> Text {
+pub fn opening(dance: Dance, beat_time: Duration) -> Text {
   names = dance.couples.map(couple => couple.team.letter).join(" and ")
   "The music starts for {names}. The {dance.leader.name}s lead.\n"
+    + "A beat waits up to {beat_time} for its steps.\n"
 }
 
 pub fn heading(dance: Dance) -> Text {

@@ -4,6 +4,8 @@ import ./news
 import ./seats { Seat, Team, Tool, Wish, all_seats }
 import ./steps { Step }
 
+const last_call = 30s  // How long two ready couples wait for the rest of the room.
+
 pub type GuestId = distinct Int
 
 pub data Letter { to: GuestId, text: Text }
@@ -24,6 +26,9 @@ pub table Refusal | message: Str {
   not_your_turn   | "You have no step to choose now. Wait for the beat."
 }
 
+// What a room needs from outside to move on. The seeds are used only if a dance starts.
+pub data Cue { now: MonotonicTime, beat_time: Duration, seeds: Seeds }
+
 data Member { guest: GuestId, is_ready: Bool = false }
 
 pub type Room {
@@ -31,6 +36,7 @@ pub type Room {
   members: Map<Seat, Member> = Map(),
   next_leader: Tool = :broom,
   game: Game? = none,
+  deadline: MonotonicTime? = none,  // When the beat is played, or the dance starts, at the latest.
 }
 
 pub fn Room.new(name: Str) -> Room { Room { name } }
@@ -104,17 +110,35 @@ fn Room.ready_teams(self) -> List<Team> {
   Team.all.filter(team => Tool.all.all(tool => @is_ready(Seat { team, tool })))
 }
 
-// Starts a dance, or plays beats, until somebody has to be waited for. Call it after each change.
-pub fn Room.advance(edit self, edit mail: Mail, seeds: Seeds) {
+pub fn Room.is_due(self, now: MonotonicTime) -> Bool { @deadline is some(time) and time <= now }
+
+// Starts a dance, or plays beats, until somebody has to be waited for. Call it after each change,
+// and when the room is due.
+pub fn Room.advance(edit self, edit mail: Mail, cue: Cue) {
   if @game is not none and @dancers().is_empty() {
-    @announce(edit mail, "The dancers have all gone, and the music stops.\n")
-    @end_dance(edit mail)
+    @abandon_dance(edit mail, "The dancers have all gone")
   }
 
-  while @has_every_choice() { @play_beat(edit mail) }
+  while @game is not none and (@has_every_choice() or @is_due(cue.now)) {
+    @play_beat(edit mail, cue)
+  }
 
-  if @game is none and @ready_teams().size >= 2 and @members.size == 2 * @ready_teams().size {
-    @start_dance(edit mail, seeds)
+  if @game is none { @gather(edit mail, cue) }
+}
+
+fn Room.gather(edit self, edit mail: Mail, cue: Cue) {
+  couples = @ready_teams().size
+  if couples < 2 {
+    if @deadline is not none {
+      @announce(edit mail, "The dance is put off until two couples are ready.\n")
+    }
+
+    @deadline = none
+  } else if @members.size == 2 * couples or @is_due(cue.now) {
+    @start_dance(edit mail, cue)
+  } else if @deadline is none {
+    @deadline = cue.now + last_call
+    @announce(edit mail, "Last call! The couples who are ready start in {last_call}.\n")
   }
 }
 
@@ -123,33 +147,40 @@ fn Room.has_every_choice(self) -> Bool {
   @game is some(game) and not @dancers().any(seat => game.dance.awaits(seat))
 }
 
-fn Room.start_dance(edit self, edit mail: Mail, seeds: Seeds) {
+fn Room.start_dance(edit self, edit mail: Mail, cue: Cue) {
   teams = @ready_teams()
-  game = Game.new(teams, @next_leader, seeds)
-  @announce(edit mail, news.opening(game.dance))
+  game = Game.new(teams, @next_leader, cue.seeds)
+  @announce(edit mail, news.opening(game.dance, cue.beat_time))
   @game = game
   @next_leader = @next_leader.other()
   for seat, edit member in @members {
     if teams.has(seat.team) { member.is_ready = false }
   }
 
-  @show_floor(edit mail)
+  @begin_beat(edit mail, cue)
 }
 
-fn Room.play_beat(edit self, edit mail: Mail) {
+fn Room.play_beat(edit self, edit mail: Mail, cue: Cue) {
   edit game = @game else panic("there's no dance")
   text = game.play_beat()
   is_over = game.dance.is_over()
   @announce(edit mail, "\n{text}")
-  if is_over { @end_dance(edit mail) } else { @show_floor(edit mail) }
+  if is_over { @end_dance(edit mail) } else { @begin_beat(edit mail, cue) }
+}
+
+pub fn Room.abandon_dance(edit self, edit mail: Mail, why: Str) {
+  @announce(edit mail, "{why}, and the music stops.\n")
+  @end_dance(edit mail)
 }
 
 fn Room.end_dance(edit self, edit mail: Mail) {
   @game = none
+  @deadline = none
   for seat, member in @members { mail.send(member.guest, "\n{@view(seat)}") }
 }
 
-fn Room.show_floor(self, edit mail: Mail) {
+fn Room.begin_beat(edit self, edit mail: Mail, cue: Cue) {
+  @deadline = cue.now + cue.beat_time
   for seat, member in @members {
     if @is_dancing(seat) { mail.send(member.guest, @view(seat)) }
   }

@@ -1,6 +1,12 @@
 import random
 
-const seeds = Seeds { dust: 1, spills: 2 }
+const cue = Cue {
+  now: MonotonicTime.distant_past(),
+  beat_time: 10s,
+  seeds: Seeds { dust: 1, spills: 2 },
+}
+
+fn after(wait: Duration) -> Cue { Cue { ..cue, now: cue.now + wait } }
 
 // The guests are numbered in the order of `all_seats`.
 fn ready_room(edit mail: Mail, players: Size) -> Room {
@@ -27,14 +33,14 @@ fn Room.dance_out(edit self, edit mail: Mail, seed: u64) {
       @choose(seat, Step.all[if rng.below(8) == 0 { rng.below(8) } else { plans[Int(seat.team)] }])
     }
 
-    @advance(edit mail, seeds)
+    @advance(edit mail, cue)
   }
 }
 
 fn mail_of_dance(dirt: Seeds, steps_seed: u64) -> Mail {
   var mail = Mail.new()
   var room = ready_room(edit mail, 6)
-  room.advance(edit mail, dirt)
+  room.advance(edit mail, Cue { ..cue, seeds: dirt })
   room.dance_out(edit mail, steps_seed)
   mail
 }
@@ -63,17 +69,17 @@ test "a dance needs two couples" {
   players = each(1..=4)
   var mail = Mail.new()
   var room = ready_room(edit mail, players)
-  room.advance(edit mail, seeds)
+  room.advance(edit mail, cue)
   expect (room.game is not none) == (players == 4)
 }
 
 test "the lead changes hands for the next dance" {
   var mail = Mail.new()
   var room = ready_room(edit mail, 4)
-  room.advance(edit mail, seeds)
+  room.advance(edit mail, cue)
   room.dance_out(edit mail, 1)
   for seat in room.members.keys() { room.mark_ready(edit mail, seat) }
-  room.advance(edit mail, seeds)
+  room.advance(edit mail, cue)
 
   text = mail.text_for(0)
   expect text.lines().filter(line => line.starts_with("The music")) == [
@@ -86,13 +92,65 @@ test "the lead changes hands for the next dance" {
 test "the music stops, and the seats open, when the last dancer leaves" {
   var mail = Mail.new()
   var room = ready_room(edit mail, 4)
-  room.advance(edit mail, seeds)
+  room.advance(edit mail, cue)
   _ = room.join(edit mail, GuestId(9), Wish {})
   for seat in room.dancers() {
     room.leave(edit mail, seat)
-    room.advance(edit mail, seeds)
+    room.advance(edit mail, cue)
   }
 
   expect mail.text_for(9).contains("The dancers have all gone")
   expect room.free_seat(Wish { team: :a }) is not none
+}
+
+test "a beat is played at its deadline, however the others keep busy" {
+  var mail = Mail.new()
+  var room = ready_room(edit mail, 4)
+  room.advance(edit mail, cue)
+  room.choose(Seat { team: :a, tool: :broom }, :e)
+  room.advance(edit mail, after(9999ms))
+  expect room.game?.dance.beats_played == 0
+
+  room.advance(edit mail, after(10s))
+  expect mail.text_for(1).contains("A glides east.\nB misses the beat.\n")
+
+  // A server that was held up doesn't skip beats to catch up.
+  room.advance(edit mail, after(1h))
+  expect room.game?.dance.beats_played == 2
+}
+
+test "a last call is canceled if a ready couple breaks up" {
+  var mail = Mail.new()
+  var room = ready_room(edit mail, 5)
+  room.advance(edit mail, cue)
+  expect room.is_due(after(30s).now)
+
+  room.leave(edit mail, Seat { team: :a, tool: :mop })
+  room.advance(edit mail, after(30s))
+  expect mail.text_for(0).ends_with("The dance is put off until two couples are ready.\n")
+  expect room.game is none and room.deadline is none
+}
+
+type Event = join(Wish) | ready(Seat) | step(Seat, Step) | leave(Seat) | wait(u8)
+
+test "whatever the players did, the music ends if they all go quiet" (events: List<Event>) {
+  var mail = Mail.new(), elapsed = 0s
+  var room = ready_room(edit mail, each(4..=6))
+  room.advance(edit mail, cue)
+  for at, event in events {
+    {
+      match event {
+        :join(wish) => _ = room.join(edit mail, GuestId(10 + at), wish)
+        :ready(seat) => if room.members.has(seat) { room.mark_ready(edit mail, seat) }
+        :step(seat, step) => if room.members.has(seat) { room.choose(seat, step) }
+        :leave(seat) => if room.members.has(seat) { room.leave(edit mail, seat) }
+        :wait(seconds) => elapsed += Duration.from_seconds(seconds)
+      }
+    } catch Refusal(_) {}
+
+    room.advance(edit mail, after(elapsed))
+  }
+
+  for round in 1..=37 { room.advance(edit mail, after(elapsed + 30s * round)) }
+  expect room.game is none and room.deadline is none
 }

@@ -1,0 +1,23 @@
+// Keeps the music going in rooms where somebody has gone quiet.
+import shared_state
+import tasks
+import ./hall { Shared }
+
+const tick = 200ms
+
+pub fn run() {
+  while tasks.sleep(tick) is :woke {
+    now = Clock.monotonic()
+    for room in shared_state.read(Shared, state => state.due_rooms(now)) { hurry(room) }
+  }
+}
+
+// A panic here would end the whole server, so it's confined to one room's dance.
+fn hurry(room: Str) {
+  tasks.isolated(
+    () => shared_state.change(Shared, (state, tx) => state.hurry(edit tx, room))
+  ) catch why {
+    Log.line("abandoned the dance in {room}: {why}")
+    shared_state.change(Shared, (state, tx) => state.abandon_dance(edit tx, room))
+  }
+}

@@ -8,7 +8,15 @@ const default_room = "ballroom"
 pub type RoomName = Text
   where 1 <= it.size <= 32 and it.bytes.all(byte => byte is 'a'..='z' | '0'..='9' | '-')
 
-pub type Command = join(room: RoomName, wish: Wish) | ready | step(Step) | look | leave | quit
+pub type Command =
+  | join(room: RoomName, wish: Wish)
+  | ready
+  | step(Step)
+  | look
+  | figures
+  | help
+  | leave
+  | quit
 
 pub fn parse(line: [u8]) -> Command? {
   text = (try line.utf8()).lower_ascii()
@@ -17,6 +25,8 @@ pub fn parse(line: [u8]) -> Command? {
     ["join", ..] => parse_join(words[1..])
     ["ready"] => :ready
     ["look"] => :look
+    ["figures"] => :figures
+    ["help"] => :help
     ["leave"] => :leave
     ["quit"] => :quit
     [word] => :step(try Step.from_name(word))

@@ -2,6 +2,7 @@
 // the totals once the dance is over.
 import ./dance { Dance }
 import ./floor { Floor, deal }
+import ./help
 import ./news
 import ./picture
 import ./scores
@@ -33,5 +34,8 @@ pub fn Game.play_beat(edit self) -> Text {
 }
 
 pub fn Game.screen(self, seat: Seat) -> Text {
-  news.heading(@dance) + picture.draw(@dance, @floor, seat.tool) + news.prompt(@dance, seat)
+  news.heading(@dance)
+    + picture.draw(@dance, @floor, seat.tool)
+    + help.legend(seat)
+    + news.prompt(@dance, seat)
 }

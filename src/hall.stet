@@ -4,6 +4,7 @@ import shared_state { SharedState, Table, Tx, Visitor }
 import tasks
 import ./commands { Command }
 import ./game { Seeds }
+import ./help
 import ./room { Cue, GuestId, Mail, Refusal, Room }
 import ./seats { Seat, Wish }
 
@@ -72,6 +73,8 @@ pub fn Hall.run(edit self, edit tx: Tx, guest: GuestId, command: Command) fails 
       place = @place_of(guest)
       mail.send(guest, @rooms.at(place.room).view(place.seat))
     }
+    :figures => mail.send(guest, help.figure_list())
+    :help => mail.send(guest, help.rules())
     :leave => {
       @leave(edit mail, guest, @place_of(guest))
       mail.send(guest, "You have left the room.\n")

@@ -129,6 +129,7 @@ test "three couples who all play at once dance to the end" with scenarios {
       expect heard.count("1 figure and 10 repeats.") == 3
       expect heard.contains("*") == six[at].ends_with("broom")
       expect heard.contains("~") == six[at].ends_with("mop")
+      expect heard.lines().any(line => line.starts_with("|") and (line.has('*') or line.has('~')))
     }
   })
 }
@@ -172,5 +173,14 @@ test "a quiet player holds up neither the start nor the dance" with scenarios {
     expect heard.count("A misses the beat.") == 36
     expect heard.contains("A and B share the win!")
     expect not heard.contains("|")  // Someone who sits out sees no picture, so can't tell tales.
+  })
+}
+
+test "the rules and the figures can be read without a seat, on a narrow terminal" with scenarios {
+  with_server(() => {
+    text = send("ann", "help\nfigures\n")
+    expect text.contains("3 points if it comes clean, and loses 2 for mud.")
+    expect text.contains("whisk         e swap w")
+    expect text.lines().all(line => line.size <= 80)
   })
 }

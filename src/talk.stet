@@ -6,15 +6,10 @@ import tasks
 import server/listener
 import ./commands
 import ./hall { Shared }
+import ./help
 import ./room { GuestId }
 
 const max_line_size = 256
-
-const welcome = """
-  Welcome to the Mop and Broom Waltz.
-  > Say join to take a seat.
-
-  """
 
 pub const options: listener.Options = listener.Options {
   idle_timeout: 30m,
@@ -33,7 +28,7 @@ fn depart(guest: GuestId) {
 
 pub fn handle_connection(edit connection: listener.Connection) {
   visit = Visit { guest: shared_state.change(Shared, (state, _) => state.arrive()) }
-  tell(visit.guest, welcome)
+  tell(visit.guest, help.welcome)
   loop {
     outbox = shared_state.change(Shared, (state, _) => state.take_outbox(visit.guest))
     connection.send(outbox.text)
@@ -54,7 +49,7 @@ pub fn handle_connection(edit connection: listener.Connection) {
 // request is still shut out: the listener knows its first line, or else that line is too long.
 fn handle_line(guest: GuestId, line: [u8]) {
   if line.trim().is_empty() { return }
-  command = commands.parse(line) else return tell(guest, "! I don't know that one.\n")
+  command = commands.parse(line) else return tell(guest, "! I don't know that one. Say help.\n")
   shared_state.change(Shared, (state, tx) => state.run(edit tx, guest, command)) catch refusal {
     tell(guest, "! {refusal.message}\n")
   }

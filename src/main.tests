@@ -184,3 +184,14 @@ test "the rules and the figures can be read without a seat, on a narrow terminal
     expect text.lines().all(line => line.size <= 80)
   })
 }
+
+test "an onlooker who comes and goes doesn't disturb the dancers" with scenarios {
+  with_server(() => {
+    seat_and_ready(four)
+    expect send("heckler", "join\nready\nleave\n".repeat(3)).count("You have left") == 3
+    for player in four { expect receive(player) == "" }
+
+    _ = send("b mop", "leave\n")
+    expect receive("a mop") == "B's mop has left.\n"
+  })
+}

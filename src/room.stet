@@ -45,7 +45,7 @@ pub fn Room.is_empty(self) -> Bool { @members.is_empty() }
 
 pub fn Room.join(edit self, edit mail: Mail, guest: GuestId, wish: Wish) -> Seat {
   seat = @free_seat(wish) else fail Refusal.no_seat
-  @announce(edit mail, "{seat.title()} has arrived.\n")
+  @tell_of(edit mail, seat, "has arrived")
   @members[seat] = Member { guest }
   mail.send(guest, "You are {seat.title()} in {@name}.\n{@view(seat)}")
   seat
@@ -61,7 +61,7 @@ fn Room.free_seat(self, wish: Wish) -> Seat? {
 
 pub fn Room.leave(edit self, edit mail: Mail, seat: Seat) {
   @members.swap_remove(seat)
-  @announce(edit mail, "{seat.title()} has left.\n")
+  @tell_of(edit mail, seat, "has left")
 }
 
 fn Room.is_dancing(self, seat: Seat) -> Bool {
@@ -76,7 +76,7 @@ pub fn Room.mark_ready(edit self, edit mail: Mail, seat: Seat) {
   edit member = @members.get(seat) else panic("the seat is empty")
   if member.is_ready { fail Refusal.already_ready }
   member.is_ready = true
-  @announce(edit mail, "{seat.title()} is ready.\n")
+  @tell_of(edit mail, seat, "is ready")
 }
 
 // This takes no Mail, because nobody is to hear of a choice before the beat is played.
@@ -183,6 +183,15 @@ fn Room.begin_beat(edit self, edit mail: Mail, cue: Cue) {
   @deadline = cue.now + cue.beat_time
   for seat, member in @members {
     if @is_dancing(seat) { mail.send(member.guest, @view(seat)) }
+  }
+}
+
+// Dancers hear nothing of onlookers, who could otherwise flood their screens by coming and going.
+fn Room.tell_of(self, edit mail: Mail, subject: Seat, deed: Str) {
+  for seat, member in @members {
+    if @is_dancing(subject) or not @is_dancing(seat) {
+      mail.send(member.guest, "{subject.title()} {deed}.\n")
+    }
   }
 }
 

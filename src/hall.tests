@@ -1,0 +1,36 @@
+fn Hall.start_dance(edit self, edit tx: Tx) -> List<GuestId> {
+  var guests = List<GuestId>()
+  for _ in 0..4 {
+    guest = @arrive()
+    @run(edit tx, guest, :join("attic", Wish {}))
+    @run(edit tx, guest, :ready)
+    guests.push(guest)
+  }
+
+  guests
+}
+
+test "a guest who stops reading is cut off once the outbox is full" {
+  var hall = Hall { beat_time: 30s }, tx = Tx.for_test()
+  guest = hall.arrive()
+  for _ in 0..100 { hall.tell(edit tx, guest, "x".repeat(1024)) }
+
+  outbox = hall.take_outbox(guest)
+  expect outbox.is_last
+  expect outbox.text == "x".repeat(65_536) + "! You fell too far behind.\n"
+}
+
+test "an abandoned dance is never due again, and its room goes with the last guest" {
+  var hall = Hall { beat_time: 30s }, tx = Tx.for_test()
+  guests = hall.start_dance(edit tx)
+  expect hall.due_rooms(MonotonicTime.distant_future()) == ["attic"]
+
+  hall.abandon_dance(edit tx, "attic")
+  expect hall.due_rooms(MonotonicTime.distant_future()) == []
+  for guest in guests {
+    expect hall.take_outbox(guest).text.contains("a fault, and the music stops.")
+    hall.depart(edit tx, guest)
+  }
+
+  expect hall.rooms.is_empty() and hall.guests.is_empty()
+}

@@ -1,0 +1,67 @@
+// Runs the built server on real sockets and a real clock: 50 full rooms dance side by side.
+import exec
+import net
+import settings
+
+const rooms = 50
+const seats: List<Text> = ["a broom", "a mop", "b broom", "b mop", "c broom", "c mop"]
+
+// One bar for each couple: a whisk, away from its wall and back.
+const whisks: List<List<Text>> = [["e", "swap", "w"], ["w", "swap", "e"], ["s", "swap", "n"]]
+
+fn read_until(client: net.Conn, wanted: Str) -> Text {
+  var heard = ""
+  while not heard.contains(wanted) {
+    bytes = client.next() else panic("the server hung up on a player")
+    heard.add(bytes.utf8_lossy())
+  }
+
+  heard
+}
+
+fn seat_players(port: net.Port) -> List<net.Conn> {
+  var clients = List<net.Conn>()
+  for room in 0..rooms {
+    for seat in seats {
+      client = net.connect("127.0.0.1", port)
+      client.add("join room-{room} {seat}\n")
+      _ = read_until(client, "> Say ready")
+      clients.push(client)
+    }
+  }
+
+  clients
+}
+
+// Brooms are at the even positions, and lead.
+fn play_beat(clients: [net.Conn], bar: Int, beat: Int) {
+  for at, client in clients {
+    heard = read_until(client, "Bar {bar} of 12, {["first", "second", "third"][beat]} beat.")
+    is_broom = at % 2 == 0
+    has_leaked = if is_broom { heard.has('~') } else { heard.has('*') or heard.has('#') }
+    if has_leaked { panic("a player saw the wrong kind of dirt") }
+    if beat == 2 or beat == at % 2 { client.add("{whisks[at % 6 / 2][beat]}\n") }
+  }
+}
+
+fn main() {
+  program = Env.get("PROGRAM") else panic("PROGRAM isn't set")
+  port = settings.port("PORT") else panic("PORT isn't set")
+  command = exec.any_program(program, ["--listen", "127.0.0.1:{port}", "--beat", "1m"])
+  :started(server) = exec.start(command, exec.Start { output: :pipe, error: :inherit })
+    else panic("the server didn't start")
+  if Exec.stream(server, :output)?.next() is none { panic("the server didn't start") }
+
+  clients = seat_players(port)
+  for client in clients { client.add("ready\n") }
+  for bar in 1..=12 {
+    for beat in 0..3 { play_beat(clients, bar, beat) }
+  }
+
+  for client in clients {
+    results = read_until(client, "> Say ready")
+    if results.count("1 figure and 11 repeats.") != 3 { panic("a whisk wasn't scored") }
+  }
+
+  if exec.stop(server, :term, 10s) is not :exited(0) { panic("the server didn't stop cleanly") }
+}

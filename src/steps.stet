@@ -47,7 +47,13 @@ pub fn Pose.spot_of(self, tool: Tool) -> Spot {
 
 pub fn Pose.covers(self, spot: Spot) -> Bool { @broom == spot or @mop == spot }
 
-pub fn Pose.overlaps(self, other: Pose) -> Bool { @covers(other.broom) or @covers(other.mop) }
+pub fn Pose.overlaps(self, other: Pose) -> Bool {
+  // The claims about collisions rest on this function, so it has one of its own.
+  claim result
+    == Tool.all.any(mine => Tool.all.any(theirs => @spot_of(mine) == other.spot_of(theirs)))
+
+  @covers(other.broom) or @covers(other.mop)
+}
 
 spec fn is_within_reach(from: Spot, to: Spot) -> Bool {
   (from.x - to.x).abs() <= 1 and (from.y - to.y).abs() <= 1

@@ -20,3 +20,22 @@
    chose it, and nobody learns my choice until the beat is over.
 6. We score for just the squares that we cleaned and the figures that we really danced.
 7. A dancer who goes quiet or hangs up can't stop the music for the rest of us.
+
+## Other rules that a player would notice
+- The floor is 8 by 8, with 20 dusty squares and 14 spills. They're dealt apart, so a square may have
+  both, and none is under a couple at the start.
+- Brooms lead a room's first dance, and the lead changes hands with each dance.
+- `join` alone goes to the room `ballroom`, and prefers a seat that completes a couple. Anyone may join
+  any room. A name is up to 32 letters, digits and hyphens, other than a, b, c, broom and mop.
+- A dance starts at once if everyone in the room is in one of two or three ready couples. Otherwise it
+  starts 30 seconds after two couples are ready. Dancers say `ready` again for each dance.
+- A beat is played as soon as everyone with a say has chosen, or when its time is up. A couple whose
+  step is missing stays put.
+- A choice is final, and counts for the beat on which it arrives. One that's out of turn is refused.
+- Nobody waits for a dancer who has left. Their seat stays closed until the dance is over, even to
+  them, and their couple stays on the floor and is scored. If all dancers leave, there's no score.
+- Someone who sits out hears the steps and the scores, but sees no dirt. Dancers aren't told when
+  onlookers come and go.
+- The server can't tell if one person holds two connections, and so sees both kinds of dirt.
+- A connection is closed after 30 minutes of silence, a line of over 256 bytes, or 64 KiB of output
+  that's waiting to be sent. A mistyped line is only refused.

@@ -40,6 +40,7 @@ fn resolve(attempts: [Attempt], own: Size) -> Outcome {
 
 pub fn resolve_all(attempts: [Attempt]) -> List<Outcome> {
   claim result.size == attempts.size
+  claim every at, outcome in result { outcome == resolve(attempts, at) }
   claim every at, attempt in attempts {
     if result[at] is :danced(to) { attempt.from.after(attempt.step) == to }
   }

@@ -25,6 +25,13 @@ fn Couple.choice_of(self, role: Role) -> Step? {
 
 fn Couple.call(self, beat: Beat) -> Call { call_for(beat, @leader_choice, @follower_choice) }
 
+// Where the couple's call would take it on an empty floor.
+spec fn Couple.target(self, beat: Beat) -> Pose? { @pose.after(@call(beat).step_to_try()) }
+
+spec fn Couple.is_in_the_way(self, beat: Beat, squares: Pose) -> Bool {
+  @pose.overlaps(squares) or (@target(beat) is some(to) and to.overlaps(squares))
+}
+
 pub type Dance {
   pub readonly leader: Tool,
   pub readonly couples: List<Couple>,
@@ -134,6 +141,20 @@ pub fn Dance.play_beat(edit self) -> List<Report> {
       } else {
         @couples[at].pose == before.pose
       }
+  }
+
+  // Nobody has the right of way, and nobody whose way is clear is stopped.
+  claim every at, before in old @couples {
+    if before.target((old self).beat()) is some(to) {
+      @couples[at].pose
+        == if any other in 0..@couples.size {
+          other != at and (old @couples)[other].is_in_the_way((old self).beat(), to)
+        } {
+          before.pose
+        } else {
+          to
+        }
+    }
   }
 
   // A step goes on a couple's card just when they called it and it took them where it should.

@@ -1,6 +1,6 @@
 // These tests run the real main on a simulated network and clock.
 import tasks
-import server/scenarios { checkpoint, close, send_sigterm, write_bytes }
+import server/scenarios { checkpoint, close, run_command, send_sigterm, wait, write_bytes }
 
 fn with_server(scenario: fn()) {
   scenarios.run(main, settings: ["--listen", "127.0.0.1:8090"], scenario)
@@ -193,5 +193,38 @@ test "an onlooker who comes and goes doesn't disturb the dancers" with scenarios
 
     _ = send("b mop", "leave\n")
     expect receive("a mop") == "B's mop has left.\n"
+  })
+}
+
+test "a beat waits as long as --beat says, or else 30 seconds" with scenarios {
+  (flag, beat_time) = each(("--beat 5s", 5s), ("", 30s), ("--beat 5m", 5m))
+  scenarios.run(main, settings: "--listen 127.0.0.1:8090 {flag}".words().list(), () => {
+    seat_and_ready(four[..3])
+    expect send("b mop", "join\nready\n").contains("A beat waits up to {beat_time} for its steps.")
+    for next in ["second", "third"] {
+      _ = tasks.sleep(beat_time - 1s)
+      expect receive("b mop") == ""
+      expect write_bytes("b mop", "", 2s).bytes().contains("Bar 1 of 12, {next} beat.")
+    }
+  })
+}
+
+test "the server won't start with a beat of under a second or over five minutes" with scenarios {
+  scenarios.run(main, autostart: false, () => {
+    outcome = run_command("--listen 127.0.0.1:8090 --beat {each("999ms", "301s")}")
+    expect outcome.exit_code == 2
+    expect outcome.stderr.contains("has to be from 1s to 5m")
+  })
+}
+
+test "half an hour of silence costs a player their connection and their seat" with scenarios {
+  with_server(() => {
+    _ = send("ann", "join\n")
+    wait(29m)
+    expect receive("ann") == ""
+
+    wait(2m)
+    expect receive("ann") == "! You have been silent for too long. Good night.\n"
+    expect send("bob", "join\n").contains("You are A's broom in ballroom.\n")
   })
 }

@@ -103,6 +103,15 @@ fn Hall.leave(edit self, edit mail: Mail, guest: GuestId, place: Place) {
 }
 
 fn Hall.advance(edit self, edit mail: Mail, room: Str) {
+  // Each kind of dirt gets a random draw of its own, from too many to try them all. With one seed
+  // for both, the spills would show a mop where the dust is.
+  claim before Random.below(choices) { choices >= 1 << 62 }
+  claim before Room.advance(_, _, given) {
+    Random.below.calls.size == 2
+      and Random.below.calls[0].result == Int(given.seeds.dust)
+      and Random.below.calls[1].result == Int(given.seeds.spills)
+  }
+
   seeds = Seeds { dust: new_seed(), spills: new_seed() }
   cue = Cue { now: Clock.monotonic(), beat_time: @beat_time, seeds }
   @rooms.at_to_edit(room).advance(edit mail, cue)

@@ -1,6 +1,7 @@
 // These tests run the real main on a simulated network and clock.
 import tasks
 import server/scenarios { checkpoint, close, run_command, send_sigterm, wait, write_bytes }
+import ./screens { marks_in }
 
 fn with_server(scenario: fn()) {
   scenarios.run(main, settings: ["--listen", "127.0.0.1:8090"], scenario)
@@ -226,5 +227,25 @@ test "half an hour of silence costs a player their connection and their seat" wi
     wait(2m)
     expect receive("ann") == "! You have been silent for too long. Good night.\n"
     expect send("bob", "join\n").contains("You are A's broom in ballroom.\n")
+  })
+}
+
+test "each dance has new dirt, and spills lie on dust only as often as by chance" with scenarios {
+  with_server(() => {
+    var pictures = Set<List<u8>>(), spills_on_dust = 0
+    for _ in 0..30 {
+      seat_and_ready(four)
+      dust = marks_in(send("a broom", "look\n"))
+      spills = marks_in(send("a mop", "look\n"))
+      expect pictures.add(dust) and pictures.add(spills)
+      for at in 0..64 {
+        if dust[at] == '*' and spills[at] == '~' { spills_on_dust += 1 }
+      }
+
+      for player in four { _ = send(player, "leave\n") }
+    }
+
+    // A third of the 420 spills should, and 40 is over four standard deviations.
+    expect (spills_on_dust - 140).abs() <= 40
   })
 }

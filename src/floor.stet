@@ -1,7 +1,8 @@
 // All the ballroom's dirt. The squares are private, so the only ways to learn of them are
 // `seen_by`, which shows one tool's kind, and `tally`, which is for the end of the dance.
 import random
-import ./seats { Team, Tool }
+import ./history { History }
+import ./seats { Seat, Team, Tool }
 import ./square { Mark, Square }
 import ./steps { Pose, Spot, all_spots, side }
 
@@ -12,7 +13,13 @@ pub type Floor { squares: [Square; 64] }
 
 fn index_of(spot: Spot) -> Int { spot.y * side + spot.x }
 
+pub spec fn Floor.history_at(self, spot: Spot) -> History { @squares[index_of(spot)].history }
+
 pub fn Floor.new(dusty: [Spot], wet: [Spot]) -> Floor {
+  claim every spot: Spot {
+    result.history_at(spot) == History { had_dust: dusty.has(spot), had_spill: wet.has(spot) }
+  }
+
   var squares = [Square.new(false, false); 64]
   for y in 0..side {
     for x in 0..side {
@@ -42,17 +49,17 @@ pub fn Floor.seen_by(self, tool: Tool, spot: Spot) -> Mark {
 // A couple sweeps and mops the squares that it finishes a beat on.
 pub fn Floor.work(edit self, team: Team, pose: Pose) {
   claim every spot: Spot {
-    @squares[index_of(spot)]
+    @history_at(spot)
       == if spot == pose.broom {
-        (old @squares)[index_of(spot)].swept()
+        (old self).history_at(spot).after(Seat { team, tool: :broom })
       } else if spot == pose.mop {
-        (old @squares)[index_of(spot)].mopped(team)
+        (old self).history_at(spot).after(Seat { team, tool: :mop })
       } else {
-        (old @squares)[index_of(spot)]
+        (old self).history_at(spot)
       }
   }
 
-  @squares[index_of(pose.broom)] = @squares[index_of(pose.broom)].swept()
+  @squares[index_of(pose.broom)] = @squares[index_of(pose.broom)].swept(team)
   @squares[index_of(pose.mop)] = @squares[index_of(pose.mop)].mopped(team)
 }
 

@@ -7,13 +7,17 @@ import ./news
 import ./picture
 import ./scores
 import ./seats { Seat, Team, Tool }
-import ./steps { Step }
+import ./steps { Spot, Step }
 
 pub data Seeds { dust: u64, spills: u64 }
 
 pub type Game { pub readonly dance: Dance, floor: Floor }
+  // Only a beat changes the floor.
+  claim every method except [play_beat] { identical(@floor, old @floor) }
 
 pub fn Game.new(teams: [Team], leader: Tool, seeds: Seeds) -> Game {
+  claim every spot: Spot { result.floor.history_at(spot).strokes.is_empty() }
+
   dance = Dance.new(teams, leader)
   floor = deal(seeds.dust, seeds.spills, dance.couples.map(couple => couple.pose))
   Game { dance, floor }
@@ -25,6 +29,21 @@ pub fn Game.choose(edit self, seat: Seat, step: Step) -> Bool { @dance.choose(se
 // Returns the news for the whole room.
 pub fn Game.play_beat(edit self) -> Text {
   require not @dance.is_over()
+
+  // Every dancer works the square that they finish the beat on, and no other square is touched.
+  claim every couple in @dance.couples {
+    every tool: Tool {
+      spot = couple.pose.spot_of(tool)
+      @floor.history_at(spot)
+        == (old @floor).history_at(spot).after(Seat { team: couple.team, tool })
+    }
+  }
+
+  claim every spot: Spot {
+    if not @dance.couples.any(couple => couple.pose.covers(spot)) {
+      @floor.history_at(spot) == (old @floor).history_at(spot)
+    }
+  }
 
   reports = @dance.play_beat()
   for couple in @dance.couples { @floor.work(couple.team, couple.pose) }

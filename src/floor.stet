@@ -66,6 +66,9 @@ pub fn Floor.work(edit self, team: Team, pose: Pose) {
 pub data Tally { cleaned: Int, muddied: Int }
 
 pub fn Floor.tally(self, team: Team) -> Tally {
+  claim result.cleaned == all_spots().count(spot => @history_at(spot).is_cleaned_by(team))
+  claim result.muddied == all_spots().count(spot => @history_at(spot).is_muddied_by(team))
+
   Tally {
     cleaned: @squares.count(each => each.is_cleaned_by(team)),
     muddied: @squares.count(each => each.is_muddied_by(team)),

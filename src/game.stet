@@ -45,6 +45,9 @@ pub fn Game.play_beat(edit self) -> Text {
     }
   }
 
+  // The last beat's news ends with the scores, which count that beat too.
+  claim if @dance.is_over() { result.ends_with(news.results(scores.judge(@dance, @floor))) }
+
   reports = @dance.play_beat()
   for couple in @dance.couples { @floor.work(couple.team, couple.pose) }
 

@@ -10,6 +10,9 @@ pub data Spot { x: Coordinate, y: Coordinate }
 
 // Every square, row by row.
 pub fn all_spots() -> List<Spot> {
+  claim result.size == 64
+  claim every spot: Spot { result[8 * spot.y + spot.x] == spot }
+
   List.filled_by(side * side, index => Spot { x: index % side, y: index / side })
 }
 

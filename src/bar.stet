@@ -33,6 +33,10 @@ pub fn call_for(beat: Beat, leader: Step?, follower: Step?) -> Call {
 }
 
 pub fn Call.step_to_try(self) -> Step {
+  // A couple that stumbles or is late stays put.
+  claim if result is not :hold { self == :step(result) }
+  claim if self is :step(step) { result == step }
+
   if self is :step(step) { step } else { :hold }
 }
 

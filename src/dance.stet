@@ -23,7 +23,16 @@ fn Couple.choice_of(self, role: Role) -> Step? {
   if role is :leader { @leader_choice } else { @follower_choice }
 }
 
-fn Couple.call(self, beat: Beat) -> Call { call_for(beat, @leader_choice, @follower_choice) }
+fn Couple.call(self, beat: Beat) -> Call {
+  // A step is called just when everyone who has a say has chosen it.
+  claim every step: Step {
+    (result == :step(step))
+      == ((beat is :second or @leader_choice == step)
+        and (beat is :first or @follower_choice == step))
+  }
+
+  call_for(beat, @leader_choice, @follower_choice)
+}
 
 // Where the couple's call would take it on an empty floor.
 spec fn Couple.target(self, beat: Beat) -> Pose? { @pose.after(@call(beat).step_to_try()) }
@@ -37,6 +46,11 @@ pub type Dance {
   pub readonly couples: List<Couple>,
   pub readonly beats_played: BeatCount = 0,
 }
+  // No couple is in the dance twice, and each has a line on its card for every beat.
+  claim every j in 0..@couples.size {
+    every i in 0..j { @couples[i].team != @couples[j].team }
+  }
+  claim every couple in @couples { couple.card.steps.size == @beats_played }
   // No two couples ever share a square.
   claim every i in 0..@couples.size {
     every j in 0..@couples.size {
@@ -54,6 +68,15 @@ pub fn start_of(team: Team) -> Pose {
 }
 
 pub fn Dance.new(teams: [Team], leader: Tool) -> Dance {
+  claim result.leader == leader and result.beats_played == 0
+  claim every team: Team {
+    result.couples.any(couple => couple.team == team) == teams.has(team)
+  }
+
+  claim every couple in result.couples {
+    couple.leader_choice is none and couple.follower_choice is none
+  }
+
   var couples = List<Couple>()
   if teams.has(:a) { couples.push(Couple { team: :a, pose: start_of(:a) }) }
   if teams.has(:b) { couples.push(Couple { team: :b, pose: start_of(:b) }) }
@@ -64,6 +87,8 @@ pub fn Dance.new(teams: [Team], leader: Tool) -> Dance {
 pub fn Dance.bar_number(self) -> Int { @beats_played / 3 + 1 }
 
 pub fn Dance.beat(self) -> Beat {
+  claim result == [Beat.first, :second, :third][@beats_played % 3]
+
   match @beats_played % 3 {
     0 => :first
     1 => :second
@@ -89,6 +114,18 @@ fn Couple.awaits(self, role: Role, beat: Beat) -> Bool {
 
 // Whether this dancer has yet to choose a step for this beat.
 pub fn Dance.awaits(self, seat: Seat) -> Bool {
+  // The leader sits out the second beat, and the follower the first. Nobody chooses twice.
+  claim every couple in @couples {
+    if couple.team == seat.team {
+      result
+        == if seat.tool == @leader {
+          @beat() is not :second and couple.leader_choice is none
+        } else {
+          @beat() is not :first and couple.follower_choice is none
+        }
+    }
+  }
+
   @couple(seat.team).awaits(@role_of(seat.tool), @beat())
 }
 
@@ -101,7 +138,7 @@ pub fn Dance.choose(edit self, seat: Seat, step: Step) -> Bool {
   claim @couples.size == old @couples.size
   claim every at, before in old @couples {
     @couples[at]
-      == if not result or at != (old self).position_of(seat.team) {
+      == if not result or before.team != seat.team {
         before
       } else if seat.tool == @leader {
         Couple { ..before, leader_choice: step }

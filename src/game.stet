@@ -16,6 +16,7 @@ pub type Game { pub readonly dance: Dance, floor: Floor }
   claim every method except [play_beat] { identical(@floor, old @floor) }
 
 pub fn Game.new(teams: [Team], leader: Tool, seeds: Seeds) -> Game {
+  claim result.dance == Dance.new(teams, leader)
   claim every spot: Spot { result.floor.history_at(spot).strokes.is_empty() }
 
   dance = Dance.new(teams, leader)
@@ -29,6 +30,8 @@ pub fn Game.choose(edit self, seat: Seat, step: Step) -> Bool { @dance.choose(se
 // Returns the news for the whole room.
 pub fn Game.play_beat(edit self) -> Text {
   require not @dance.is_over()
+
+  claim @dance.beats_played == old @dance.beats_played + 1
 
   // Every dancer works the square that they finish the beat on, and no other square is touched.
   claim every couple in @dance.couples {

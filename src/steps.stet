@@ -64,6 +64,20 @@ spec fn is_within_reach(from: Spot, to: Spot) -> Bool {
 
 spec fn is_by_wall(spot: Spot) -> Bool { spot.x is 0 | 7 or spot.y is 0 | 7 }
 
+// The compass bearing from the mop to the broom.
+spec fn Pose.bearing(self) -> Int {
+  match (@broom.x - @mop.x, @broom.y - @mop.y) {
+    (0, -1) => 0
+    (1, 0) => 90
+    (0, 1) => 180
+    else => 270
+  }
+}
+
+spec fn Pose.glides_to(self, next: Pose, east: Int, south: Int) -> Bool {
+  next.mop.x == @mop.x + east and next.mop.y == @mop.y + south and next.bearing() == @bearing()
+}
+
 // Where the step would take the couple on an empty floor, or none if a wall is in the way.
 pub fn Pose.after(self, step: Step) -> Pose? {
   // Nobody leaps over a square.
@@ -73,6 +87,20 @@ pub fn Pose.after(self, step: Step) -> Pose? {
 
   claim if result is none { is_by_wall(@broom) or is_by_wall(@mop) }
   claim (result == self) == (step is :hold)
+
+  // Each step does what the rules say. Going clockwise takes the broom from north to east.
+  claim every next: Pose {
+    (result == next) == match step {
+      :n => @glides_to(next, 0, -1)
+      :e => @glides_to(next, 1, 0)
+      :s => @glides_to(next, 0, 1)
+      :w => @glides_to(next, -1, 0)
+      :cw => next.mop == @mop and next.bearing() == (@bearing() + 90) % 360
+      :ccw => next.mop == @mop and next.bearing() == (@bearing() + 270) % 360
+      :swap => next.broom == @mop and next.mop == @broom
+      :hold => next == self
+    }
+  }
 
   arm_x = @broom.x - @mop.x
   arm_y = @broom.y - @mop.y

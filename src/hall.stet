@@ -71,7 +71,7 @@ pub fn Hall.run(edit self, edit tx: Tx, guest: GuestId, command: Command) fails 
     }
     :look => {
       place = @place_of(guest)
-      mail.send(guest, @rooms.at(place.room).view(place.seat))
+      @rooms.at(place.room).show(edit mail, place.seat)
     }
     :figures => mail.send(guest, help.figure_list())
     :help => mail.send(guest, help.rules())
@@ -137,6 +137,11 @@ pub fn Hall.abandon_dance(edit self, edit tx: Tx, name: Str) {
 }
 
 fn Hall.deliver(edit self, edit tx: Tx, mail: Mail) {
+  // A letter goes to nobody but the guest that it's addressed to.
+  claim before Hall.tell(_, _, guest, text) {
+    mail.letters.any(letter => letter.to == guest and letter.text == text)
+  }
+
   for letter in mail.letters { @tell(edit tx, letter.to, letter.text) }
 }
 

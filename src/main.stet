@@ -6,7 +6,15 @@ import tasks
 import server/listener
 import ./hall { Shared }
 import ./metronome
+import ./room { Room }
+import ./scores
+import ./square { Square }
 import ./talk
+
+// The dirt is read only to draw a dancer's own picture, and to score a dance that's over.
+claim never uses Square.seen_by except [Room.show]
+claim never uses Square.is_cleaned_by except [scores.judge]
+claim never uses Square.is_muddied_by except [scores.judge]
 
 // The longest keeps a dancer's turns well within a connection's idle timeout.
 type BeatTime = Duration where 1s <= it <= 5m, "has to be from 1s to 5m"

@@ -2,6 +2,7 @@
 import ./game { Game, Seeds }
 import ./news
 import ./seats { Seat, Team, Tool, Wish, all_seats }
+import ./square { Square }
 import ./steps { Step }
 
 const last_call = 30s  // How long two ready couples wait for the rest of the room.
@@ -47,7 +48,7 @@ pub fn Room.join(edit self, edit mail: Mail, guest: GuestId, wish: Wish) -> Seat
   seat = @free_seat(wish) else fail Refusal.no_seat
   @tell_of(edit mail, seat, "has arrived")
   @members[seat] = Member { guest }
-  mail.send(guest, "You are {seat.title()} in {@name}.\n{@view(seat)}")
+  @show(edit mail, seat, "You are {seat.title()} in {@name}.\n")
   seat
 }
 
@@ -86,8 +87,18 @@ pub fn Room.choose(edit self, seat: Seat, step: Step) {
   if not game.choose(seat, step) { fail Refusal.not_your_turn }
 }
 
+// Sends a seat's view to the guest who holds it. The floor is drawn in no other way.
+pub fn Room.show(self, edit mail: Mail, seat: Seat, preface: Str = "") {
+  claim mail.letters.size == old mail.letters.size + 1
+  claim (old mail.letters).is_prefix_of(mail.letters)
+  claim mail.letters.last()?.to == @members.get(seat)?.guest
+  claim before Square.seen_by(_, tool) { tool == seat.tool and @is_dancing(seat) }
+
+  mail.send(@members[seat].guest, preface + @view(seat))
+}
+
 // A dancer sees the floor. Anyone else sees only who is here.
-pub fn Room.view(self, seat: Seat) -> Text {
+fn Room.view(self, seat: Seat) -> Text {
   if @game is some(game) and @is_dancing(seat) { return game.screen(seat) }
 
   present = all_seats().filter(each => @members.has(each))
@@ -176,13 +187,13 @@ pub fn Room.abandon_dance(edit self, edit mail: Mail, why: Str) {
 fn Room.end_dance(edit self, edit mail: Mail) {
   @game = none
   @deadline = none
-  for seat, member in @members { mail.send(member.guest, "\n{@view(seat)}") }
+  for seat, _ in @members { @show(edit mail, seat, "\n") }
 }
 
 fn Room.begin_beat(edit self, edit mail: Mail, cue: Cue) {
   @deadline = cue.now + cue.beat_time
-  for seat, member in @members {
-    if @is_dancing(seat) { mail.send(member.guest, @view(seat)) }
+  for seat, _ in @members {
+    if @is_dancing(seat) { @show(edit mail, seat) }
   }
 }
 

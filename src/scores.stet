@@ -48,6 +48,9 @@ pub fn Score.total(self) -> Int {
 }
 
 pub fn judge(dance: Dance, floor: Floor) -> List<Score> {
+  // A running score would tell a mop which squares were dusty.
+  proved require dance.is_over()
+
   claim result.size == dance.couples.size
 
   // Each couple scores for just the squares that it mopped and the figures that it danced.

@@ -223,6 +223,13 @@ pub fn Dance.play_beat(edit self) -> List<Report> {
   reports
 }
 
+// `play_beat`, in a form that a claim can call.
+pub fn Dance.after_beat(self) -> (Dance, List<Report>) {
+  var dance = self
+  reports = dance.play_beat()
+  (dance, reports)
+}
+
 fn Couple.after(self, report: Report) -> Couple {
   danced: Step? = if (report.call, report.outcome) is (:step(step), :danced(_)) {
     step

@@ -46,6 +46,10 @@ pub fn Floor.seen_by(self, tool: Tool, spot: Spot) -> Mark {
   @squares[index_of(spot)].seen_by(tool)
 }
 
+pub spec fn Floor.looks_like(self, other: Floor, tool: Tool) -> Bool {
+  every spot: Spot { @seen_by(tool, spot) == other.seen_by(tool, spot) }
+}
+
 // A couple sweeps and mops the squares that it finishes a beat on.
 pub fn Floor.work(edit self, team: Team, pose: Pose) {
   claim every spot: Spot {

@@ -1,5 +1,7 @@
 // A dance on a dirty floor. The floor is private, and gets out only as one dancer's picture, or as
 // the totals once the dance is over.
+part secrets/in_game
+
 import ./dance { Dance }
 import ./floor { Floor, deal }
 import ./help
@@ -48,13 +50,16 @@ pub fn Game.play_beat(edit self) -> Text {
     }
   }
 
-  // The last beat's news ends with the scores, which count that beat too.
-  claim if @dance.is_over() { result.ends_with(news.results(scores.judge(@dance, @floor))) }
+  // The dirt affects neither the dance nor the news, but for the scores that follow the last beat.
+  claim @dance == (old @dance).after_beat().0
+  claim result
+    == news.of_beat(@dance, (old @dance).after_beat().1)
+      + if @dance.is_over() { news.results(scores.judge(@dance, @floor)) } else { "" }
 
   reports = @dance.play_beat()
   for couple in @dance.couples { @floor.work(couple.team, couple.pose) }
 
-  deeds = reports.map(report => news.of_beat(@dance, report)).join("")
+  deeds = news.of_beat(@dance, reports)
   if @dance.is_over() { deeds + news.results(scores.judge(@dance, @floor)) } else { deeds }
 }
 

@@ -52,8 +52,12 @@ fn deed(report: Report) -> Text {
   }
 }
 
-// What one couple did on the beat that `dance` has just played.
-pub fn of_beat(dance: Dance, report: Report) -> Text {
+// What the couples did on the beat that `dance` has just played.
+pub fn of_beat(dance: Dance, reports: [Report]) -> Text {
+  reports.map(report => of_couple(dance, report)).join("")
+}
+
+fn of_couple(dance: Dance, report: Report) -> Text {
   figure = dance.couple(report.team).card.just_completed()
   applause = figure.map(each => " That's a {each.title}!") else ""
   "{report.team.letter} {deed(report)}.{applause}\n"

@@ -14,7 +14,18 @@ pub type Mail { pub readonly letters: List<Letter> = [] }
 
 pub fn Mail.new() -> Mail { Mail {} }
 
-pub fn Mail.send(edit self, to: GuestId, text: Str) { @letters.push(Letter { to, text }) }
+pub fn Mail.send(edit self, to: GuestId, text: Str) {
+  claim @letters == old @letters + [Letter { to, text }]
+  claim every guest: GuestId {
+    @sent_to(guest) == (old self).sent_to(guest) + if guest == to { text } else { "" }
+  }
+
+  @letters.push(Letter { to, text })
+}
+
+pub spec fn Mail.sent_to(self, guest: GuestId) -> [u8] {
+  @letters.flat_map(letter => if letter.to == guest { letter.text.bytes } else { [] })
+}
 
 // Why a command was turned down. Only its sender is told.
 pub table Refusal | message: Str {
@@ -39,12 +50,27 @@ pub type Room {
   game: Game? = none,
   deadline: MonotonicTime? = none,  // When the beat is played, or the dance starts, at the latest.
 }
+  // Nobody holds two seats.
+  claim every seat, member in @members {
+    every other, rival in @members { other == seat or rival.guest != member.guest }
+  }
+
+spec fn Room.seat_of(self, guest: GuestId) -> Seat? {
+  opaque
+
+  claim if result is some(seat) { @members.get(seat)?.guest == guest }
+  claim every seat, member in @members { (member.guest == guest) == (result == seat) }
+
+  @members.entry_list().first_where(entry => entry.value.guest == guest)?.key
+}
 
 pub fn Room.new(name: Str) -> Room { Room { name } }
 
 pub fn Room.is_empty(self) -> Bool { @members.is_empty() }
 
 pub fn Room.join(edit self, edit mail: Mail, guest: GuestId, wish: Wish) -> Seat {
+  require every _, member in @members { member.guest != guest }
+
   seat = @free_seat(wish) else fail Refusal.no_seat
   @tell_of(edit mail, seat, "has arrived")
   @members[seat] = Member { guest }
@@ -89,9 +115,12 @@ pub fn Room.choose(edit self, seat: Seat, step: Step) {
 
 // Sends a seat's view to the guest who holds it. The floor is drawn in no other way.
 pub fn Room.show(self, edit mail: Mail, seat: Seat, preface: Str = "") {
-  claim mail.letters.size == old mail.letters.size + 1
-  claim (old mail.letters).is_prefix_of(mail.letters)
-  claim mail.letters.last()?.to == @members.get(seat)?.guest
+  claim every guest: GuestId {
+    mail.sent_to(guest)
+      == (old mail).sent_to(guest)
+        + if @seat_of(guest) == seat { preface + @view(seat) } else { "" }
+  }
+
   claim before Square.seen_by(_, tool) { tool == seat.tool and @is_dancing(seat) }
 
   mail.send(@members[seat].guest, preface + @view(seat))
@@ -185,20 +214,58 @@ pub fn Room.abandon_dance(edit self, edit mail: Mail, why: Str) {
 }
 
 fn Room.end_dance(edit self, edit mail: Mail) {
+  claim identical(self, Room { ..old self, game: none, deadline: none })
+  claim every guest: GuestId {
+    mail.sent_to(guest)
+      == (old mail).sent_to(guest)
+        + if @seat_of(guest) is some(seat) { "\n" + @view(seat) } else { "" }
+  }
+
   @game = none
   @deadline = none
-  for seat, _ in @members { @show(edit mail, seat, "\n") }
+  for seat, _ in @members {
+    invariant every guest: GuestId {
+      mail.sent_to(guest)
+        == (old mail).sent_to(guest)
+          + if @seat_of(guest) is some(own) and not _rest.has(own) { "\n" + @view(own) } else { "" }
+    }
+
+    @show(edit mail, seat, "\n")
+  }
 }
 
 fn Room.begin_beat(edit self, edit mail: Mail, cue: Cue) {
+  claim identical(self, Room { ..old self, deadline: cue.now + cue.beat_time })
+  claim every guest: GuestId {
+    mail.sent_to(guest)
+      == (old mail).sent_to(guest)
+        + if @seat_of(guest) is some(seat) and @is_dancing(seat) { @view(seat) } else { "" }
+  }
+
   @deadline = cue.now + cue.beat_time
   for seat, _ in @members {
+    invariant every guest: GuestId {
+      mail.sent_to(guest)
+        == (old mail).sent_to(guest)
+          + if @seat_of(guest) is some(own) and not _rest.has(own) and @is_dancing(own) {
+            @view(own)
+          } else {
+            ""
+          }
+    }
+
     if @is_dancing(seat) { @show(edit mail, seat) }
   }
 }
 
 // Dancers hear nothing of onlookers, who could otherwise flood their screens by coming and going.
 fn Room.tell_of(self, edit mail: Mail, subject: Seat, deed: Str) {
+  claim every guest: GuestId {
+    hears = @seat_of(guest) is some(seat) and (@is_dancing(subject) or not @is_dancing(seat))
+    mail.sent_to(guest)
+      == (old mail).sent_to(guest) + if hears { "{subject.title()} {deed}.\n" } else { "" }
+  }
+
   for seat, member in @members {
     if @is_dancing(subject) or not @is_dancing(seat) {
       mail.send(member.guest, "{subject.title()} {deed}.\n")
@@ -207,5 +274,10 @@ fn Room.tell_of(self, edit mail: Mail, subject: Seat, deed: Str) {
 }
 
 fn Room.announce(self, edit mail: Mail, text: Str) {
+  claim every guest: GuestId {
+    mail.sent_to(guest)
+      == (old mail).sent_to(guest) + if @seat_of(guest) is none { "" } else { text }
+  }
+
   for _, member in @members { mail.send(member.guest, text) }
 }

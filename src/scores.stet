@@ -53,6 +53,10 @@ pub fn judge(dance: Dance, floor: Floor) -> List<Score> {
 
   claim result.size == dance.couples.size
 
+  claim every at, couple in dance.couples {
+    result[at].tally == floor.tally(couple.team) and result[at].figures == couple.card.figures()
+  }
+
   // Each couple scores for just the squares that it mopped and the figures that it danced.
   claim every at, couple in dance.couples {
     cleaned = all_spots().count(spot => floor.history_at(spot).is_cleaned_by(couple.team))

@@ -150,20 +150,78 @@ fn Room.ready_teams(self) -> List<Team> {
   Team.all.filter(team => Tool.all.all(tool => @is_ready(Seat { team, tool })))
 }
 
-pub fn Room.is_due(self, now: MonotonicTime) -> Bool { @deadline is some(time) and time <= now }
+pub fn Room.is_due(self, now: MonotonicTime) -> Bool {
+  claim result == (@deadline is some(time) and not now < time)
+
+  @deadline is some(time) and time <= now
+}
+
+// Whether a dancer who is still here has a step to choose, and time left to choose it.
+spec fn Room.is_waiting(self, now: MonotonicTime) -> Bool {
+  @game is some(game)
+    and not @is_due(now)
+    and any seat, _ in @members { @is_dancing(seat) and game.dance.awaits(seat) }
+}
+
+spec fn Room.beats_left(self) -> Int {
+  if @game is some(game) { 36 - game.dance.beats_played } else { 0 }
+}
 
 // Starts a dance, or plays beats, until somebody has to be waited for. Call it after each change,
 // and when the room is due.
 pub fn Room.advance(edit self, edit mail: Mail, cue: Cue) {
+  claim terminates
+
+  // Nothing happens, and nothing is said, while a dancer may still choose.
+  claim if (old self).is_waiting(cue.now) { identical(self, old self) and mail == old mail }
+
+  // A dance waits for nothing else, and each new beat gets the full time.
+  claim if old @game is not none and not (old self).is_waiting(cue.now) {
+    Game.play_beat returned _ or Room.abandon_dance returned _
+  }
+
+  claim if @game is not none and not (old self).is_waiting(cue.now) {
+    @deadline == cue.now + cue.beat_time
+  }
+
+  // It's given up only when its dancers have all gone.
+  claim before Room.abandon_dance {
+    every seat, _ in old @members { not (old self).is_dancing(seat) }
+  }
+
   if @game is not none and @dancers().is_empty() {
     @abandon_dance(edit mail, "The dancers have all gone")
   }
 
-  while @game is not none and (@has_every_choice() or @is_due(cue.now)) {
-    @play_beat(edit mail, cue)
+  @play_beats(edit mail, cue)
+  if @game is none { @gather(edit mail, cue) }
+}
+
+fn Room.is_time_for_beat(self, now: MonotonicTime) -> Bool {
+  claim result == (@game is not none and not @is_waiting(now))
+
+  @game is not none and (@has_every_choice() or @is_due(now))
+}
+
+fn Room.play_beats(edit self, edit mail: Mail, cue: Cue) {
+  claim terminates
+  claim not @is_time_for_beat(cue.now)
+  claim if (old self).is_time_for_beat(cue.now) {
+    @beats_left() < (old self).beats_left()
+      and (@game is none or @deadline == cue.now + cue.beat_time)
+  } else {
+    identical(self, old self) and mail == old mail
   }
 
-  if @game is none { @gather(edit mail, cue) }
+  while @is_time_for_beat(cue.now) {
+    decreases @beats_left()
+    invariant (identical(self, old self) and mail == old mail)
+      or ((old self).is_time_for_beat(cue.now)
+        and @beats_left() < (old self).beats_left()
+        and (@game is none or @deadline == cue.now + cue.beat_time))
+
+    @play_beat(edit mail, cue)
+  }
 }
 
 fn Room.gather(edit self, edit mail: Mail, cue: Cue) {
@@ -201,6 +259,8 @@ fn Room.start_dance(edit self, edit mail: Mail, cue: Cue) {
 }
 
 fn Room.play_beat(edit self, edit mail: Mail, cue: Cue) {
+  claim @beats_left() == (old self).beats_left() - 1
+
   edit game = @game else panic("there's no dance")
   text = game.play_beat()
   is_over = game.dance.is_over()

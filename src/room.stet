@@ -4,6 +4,7 @@ import ./news
 import ./seats { Seat, Team, Tool, Wish, all_seats }
 import ./square { Square }
 import ./steps { Step }
+import ./dance { Dance }
 
 const last_call = 30s  // How long two ready couples wait for the rest of the room.
 
@@ -54,6 +55,9 @@ pub type Room {
   claim every seat, member in @members {
     every other, rival in @members { other == seat or rival.guest != member.guest }
   }
+  // Coming, going and getting ready change neither the dance nor its deadline.
+  claim every pub method except [advance, abandon_dance] { @deadline == old @deadline }
+  claim every pub method except [advance, abandon_dance, choose] { identical(@game, old @game) }
 
 spec fn Room.seat_of(self, guest: GuestId) -> Seat? {
   opaque
@@ -68,8 +72,14 @@ pub fn Room.new(name: Str) -> Room { Room { name } }
 
 pub fn Room.is_empty(self) -> Bool { @members.is_empty() }
 
+spec fn Room.is_open(self, seat: Seat) -> Bool { not @members.has(seat) and not @is_dancing(seat) }
+
 pub fn Room.join(edit self, edit mail: Mail, guest: GuestId, wish: Wish) -> Seat {
   require every _, member in @members { member.guest != guest }
+
+  claim succeeds == any seat: Seat { wish.allows(seat) and (old self).is_open(seat) }
+  claim if succeeds { wish.allows(result) and (old self).is_open(result) }
+  claim if succeeds { @seat_of(guest) == result }
 
   seat = @free_seat(wish) else fail Refusal.no_seat
   @tell_of(edit mail, seat, "has arrived")
@@ -108,6 +118,11 @@ pub fn Room.mark_ready(edit self, edit mail: Mail, seat: Seat) {
 
 // This takes no Mail, because nobody is to hear of a choice before the beat is played.
 pub fn Room.choose(edit self, seat: Seat, step: Step) {
+  claim succeeds
+    == (old @game is some(game) and (old self).is_dancing(seat) and game.dance.awaits(seat))
+  claim before Dance.choose(_, chooser, chosen) { chooser == seat and chosen == step }
+  claim if succeeds { Dance.choose returned true }
+
   if not @is_dancing(seat) { fail Refusal.not_dancing }
   edit game = @game else panic("there's no dance")
   if not game.choose(seat, step) { fail Refusal.not_your_turn }

@@ -29,6 +29,8 @@ pub fn Seat.symbol(self) -> Text {
 }
 
 pub fn all_seats() -> List<Seat> {
+  claim every seat: Seat { result.has(seat) }
+
   var seats = List<Seat>()
   for team in Team.all {
     for tool in Tool.all { seats.push(Seat { team, tool }) }

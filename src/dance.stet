@@ -112,26 +112,28 @@ fn Couple.awaits(self, role: Role, beat: Beat) -> Bool {
   has_a_say(role, beat) and @choice_of(role) is none
 }
 
+// The leader sits out the second beat, and the follower the first. Nobody chooses twice.
+pub spec fn Dance.is_turn_of(self, seat: Seat) -> Bool {
+  any couple in @couples {
+    couple.team == seat.team
+      and if seat.tool == @leader {
+        @beat() is not :second and couple.leader_choice is none
+      } else {
+        @beat() is not :first and couple.follower_choice is none
+      }
+  }
+}
+
 // Whether this dancer has yet to choose a step for this beat.
 pub fn Dance.awaits(self, seat: Seat) -> Bool {
-  // The leader sits out the second beat, and the follower the first. Nobody chooses twice.
-  claim every couple in @couples {
-    if couple.team == seat.team {
-      result
-        == if seat.tool == @leader {
-          @beat() is not :second and couple.leader_choice is none
-        } else {
-          @beat() is not :first and couple.follower_choice is none
-        }
-    }
-  }
+  claim result == @is_turn_of(seat)
 
   @couple(seat.team).awaits(@role_of(seat.tool), @beat())
 }
 
 // Returns false if it isn't this dancer's turn, or they've chosen already.
 pub fn Dance.choose(edit self, seat: Seat, step: Step) -> Bool {
-  claim result == (old self).awaits(seat)
+  claim result == (old self).is_turn_of(seat)
   claim @leader == old @leader and @beats_played == old @beats_played
 
   // Only this dancer's choice changes, and no other module can read that.

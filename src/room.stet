@@ -1,10 +1,12 @@
 // One ballroom and the players in it. It uses no ports: what it has to say goes into a Mail.
+part secrets/worlds, secrets/dirt_in_room
+
+import ./dance { Dance }
 import ./game { Game, Seeds }
 import ./news
 import ./seats { Seat, Team, Tool, Wish, all_seats }
 import ./square { Square }
 import ./steps { Step }
-import ./dance { Dance }
 
 const last_call = 30s  // How long two ready couples wait for the rest of the room.
 
@@ -25,6 +27,7 @@ pub fn Mail.send(edit self, to: GuestId, text: Str) {
 }
 
 pub spec fn Mail.sent_to(self, guest: GuestId) -> [u8] {
+  opaque
   @letters.flat_map(letter => if letter.to == guest { letter.text.bytes } else { [] })
 }
 
@@ -118,8 +121,7 @@ pub fn Room.mark_ready(edit self, edit mail: Mail, seat: Seat) {
 
 // This takes no Mail, because nobody is to hear of a choice before the beat is played.
 pub fn Room.choose(edit self, seat: Seat, step: Step) {
-  claim succeeds
-    == (old @game is some(game) and (old self).is_dancing(seat) and game.dance.awaits(seat))
+  claim succeeds == (old @game is some(game) and game.dance.is_turn_of(seat))
   claim before Dance.choose(_, chooser, chosen) { chooser == seat and chosen == step }
   claim if succeeds { Dance.choose returned true }
 
@@ -136,6 +138,7 @@ pub fn Room.show(self, edit mail: Mail, seat: Seat, preface: Str = "") {
         + if @seat_of(guest) == seat { preface + @view(seat) } else { "" }
   }
 
+  claim @view(seat) returns _
   claim before Square.seen_by(_, tool) { tool == seat.tool and @is_dancing(seat) }
 
   mail.send(@members[seat].guest, preface + @view(seat))
@@ -175,7 +178,7 @@ pub fn Room.is_due(self, now: MonotonicTime) -> Bool {
 spec fn Room.is_waiting(self, now: MonotonicTime) -> Bool {
   @game is some(game)
     and not @is_due(now)
-    and any seat, _ in @members { @is_dancing(seat) and game.dance.awaits(seat) }
+    and any seat, _ in @members { game.dance.is_turn_of(seat) }
 }
 
 spec fn Room.beats_left(self) -> Int {
@@ -221,6 +224,7 @@ fn Room.is_time_for_beat(self, now: MonotonicTime) -> Bool {
 fn Room.play_beats(edit self, edit mail: Mail, cue: Cue) {
   claim terminates
   claim not @is_time_for_beat(cue.now)
+  claim identical(after_beats(old self, old mail, cue), some(World { room: self, mail }))
   claim if (old self).is_time_for_beat(cue.now) {
     @beats_left() < (old self).beats_left()
       and (@game is none or @deadline == cue.now + cue.beat_time)
@@ -230,6 +234,7 @@ fn Room.play_beats(edit self, edit mail: Mail, cue: Cue) {
 
   while @is_time_for_beat(cue.now) {
     decreases @beats_left()
+    invariant identical(after_beats(self, mail, cue), after_beats(old self, old mail, cue))
     invariant (identical(self, old self) and mail == old mail)
       or ((old self).is_time_for_beat(cue.now)
         and @beats_left() < (old self).beats_left()
@@ -261,20 +266,60 @@ fn Room.has_every_choice(self) -> Bool {
 }
 
 fn Room.start_dance(edit self, edit mail: Mail, cue: Cue) {
+  claim @game == Game.new((old self).ready_teams(), old @next_leader, cue.seeds)
+  claim identical(@members, no_longer_ready(old @members, (old self).ready_teams()))
+  claim @game is some(game) and news.opening(game.dance, cue.beat_time) returns _
+  claim every seat, _ in @members { not @is_dancing(seat) or @view(seat) returns _ }
+  claim @game is some(game) and every guest: GuestId {
+    opening = news.opening(game.dance, cue.beat_time)
+    mail.sent_to(guest)
+      == (old mail).sent_to(guest) + match @seat_of(guest) {
+        none => ""
+        some(seat) if @is_dancing(seat) => opening + @view(seat)
+        some(_) => opening
+      }
+  }
+
   teams = @ready_teams()
   game = Game.new(teams, @next_leader, cue.seeds)
   @announce(edit mail, news.opening(game.dance, cue.beat_time))
   @game = game
   @next_leader = @next_leader.other()
-  for seat, edit member in @members {
+  @members = no_longer_ready(@members, teams)
+  prove every guest: GuestId { @seat_of(guest) == (old self).seat_of(guest) }
+  @begin_beat(edit mail, cue)
+}
+
+fn no_longer_ready(take members: Map<Seat, Member>, teams: [Team]) -> Map<Seat, Member> {
+  claim every seat: Seat { result.get(seat)?.guest == (old members).get(seat)?.guest }
+
+  for seat, edit member in members {
     if teams.has(seat.team) { member.is_ready = false }
   }
 
-  @begin_beat(edit mail, cue)
+  members
 }
 
 fn Room.play_beat(edit self, edit mail: Mail, cue: Cue) {
   claim @beats_left() == (old self).beats_left() - 1
+  claim identical(@members, old @members)
+  claim every seat, _ in @members {
+    if @game is none or @is_dancing(seat) { @view(seat) returns _ }
+  }
+
+  // The whole room hears the news, and the last beat's scores.
+  claim old @game is some(game)
+    and game.after_beat() is some((next, text))
+    and (if next.dance.is_over() { @game is none } else { @game == next })
+    and every guest: GuestId {
+      mail.sent_to(guest)
+        == (old mail).sent_to(guest) + match @seat_of(guest) {
+          none => ""
+          some(seat) if @game is none => "\n{text}\n{@view(seat)}"
+          some(seat) if @is_dancing(seat) => "\n{text}{@view(seat)}"
+          some(_) => "\n{text}"
+        }
+    }
 
   edit game = @game else panic("there's no dance")
   text = game.play_beat()
@@ -290,6 +335,7 @@ pub fn Room.abandon_dance(edit self, edit mail: Mail, why: Str) {
 
 fn Room.end_dance(edit self, edit mail: Mail) {
   claim identical(self, Room { ..old self, game: none, deadline: none })
+  claim every seat, _ in @members { @view(seat) returns _ }
   claim every guest: GuestId {
     mail.sent_to(guest)
       == (old mail).sent_to(guest)
@@ -311,6 +357,7 @@ fn Room.end_dance(edit self, edit mail: Mail) {
 
 fn Room.begin_beat(edit self, edit mail: Mail, cue: Cue) {
   claim identical(self, Room { ..old self, deadline: cue.now + cue.beat_time })
+  claim every seat, _ in @members { not @is_dancing(seat) or @view(seat) returns _ }
   claim every guest: GuestId {
     mail.sent_to(guest)
       == (old mail).sent_to(guest)
@@ -319,6 +366,10 @@ fn Room.begin_beat(edit self, edit mail: Mail, cue: Cue) {
 
   @deadline = cue.now + cue.beat_time
   for seat, _ in @members {
+    invariant every own, _ in @members {
+      _rest.has(own) or not @is_dancing(own) or @view(own) returns _
+    }
+
     invariant every guest: GuestId {
       mail.sent_to(guest)
         == (old mail).sent_to(guest)

@@ -1,0 +1,225 @@
+// Proves that nothing a room tells a guest depends on dirt that their tool mustn't see.
+part of room
+
+// Two rooms, and the seeds for their next dances, as seen by a guest who holds `tool` or no seat.
+pub spec data Twins { a: World, b: World, cue: Cue, b_seeds: Seeds, guest: GuestId, tool: Tool }
+
+spec fn Twins.b_cue(self) -> Cue { Cue { ..@cue, seeds: @b_seeds } }
+
+spec fn Twins.differ_only_in_other_dirt(self) -> Bool {
+  @a.room.looks_like(@b.room, @tool)
+    and @cue.seeds.of(@tool) == @b_seeds.of(@tool)
+    and @a.room.gives_only(@guest, @tool)
+}
+
+spec fn Twins.have_said_the_same(self) -> Bool {
+  @a.mail.sent_to(@guest) == @b.mail.sent_to(@guest)
+}
+
+spec fn Room.looks_like(self, other: Room, tool: Tool) -> Bool {
+  identical(Room { ..self, game: other.game }, other) and match (@game, other.game) {
+    (some(a), some(b)) => a.looks_like(b, tool)
+    (none, none) => true
+    else => false
+  }
+}
+
+spec fn Room.gives_only(self, guest: GuestId, tool: Tool) -> Bool {
+  @seat_of(guest)?.tool != tool.other()
+}
+
+spec fn look_alike(a: World?, b: World?, tool: Tool) -> Bool {
+  if (a, b) is (some(one), some(another)) { one.room.looks_like(another.room, tool) } else { true }
+}
+
+// The game as it's scored, if the beats that are due now finish it.
+spec fn finished_game(room: Room, mail: Mail, cue: Cue) -> Game? {
+  decreases room.beats_left()
+
+  if not room.owes_a_beat(cue.now) { return none }
+  next = try after_beat(room, mail, cue)
+  if next.room.game is not none { return finished_game(next.room, next.mail, cue) }
+  (try (try room.game).after_beat()).0
+}
+
+spec fn have_same_totals(a: Game?, b: Game?) -> Bool {
+  if (a, b) is (some(one), some(another)) { one.has_same_tallies(another) } else { true }
+}
+
+spec fn Twins.have_same_totals(self) -> Bool {
+  have_same_totals(finished_game(@a.room, @a.mail, @cue), finished_game(@b.room, @b.mail, @b_cue()))
+}
+
+spec fn Twins.end_with_different_totals(self) -> Bool {
+  not @a.room.is_deserted() and not @have_same_totals()
+}
+
+// Whatever anyone does, the guest is told the same in both rooms, and the rooms go on differing
+// only in the other dirt. The exception is the act that ends a dance, if its totals differ.
+pub proof fn dirt_stays_hidden(twins: Twins, act: Act) {
+  (a, b) = (twins.a.after(act, twins.cue), twins.b.after(act, twins.b_cue()))
+
+  require twins.differ_only_in_other_dirt(), twins.have_said_the_same()
+  require a?.room.gives_only(twins.guest, twins.tool) != false
+
+  claim look_alike(a, b, twins.tool)
+  claim say_the_same(a, b, twins.guest) or (act is :advance and twins.end_with_different_totals())
+
+  if act is :advance {
+    advance_hides_dirt(twins)
+  } else if act is :join(newcomer, wish) {
+    joining_hides_dirt(twins, newcomer, wish)
+  } else {
+    commands_hide_dirt(twins, act)
+  }
+}
+
+proof fn views_hide_dirt(a: Room, b: Room, guest: GuestId, tool: Tool) {
+  require a.looks_like(b, tool)
+  claim a.seat_of(guest) == b.seat_of(guest)
+  claim every seat: Seat { a.is_dancing(seat) == b.is_dancing(seat) }
+  claim if a.gives_only(guest, tool) and a.seat_of(guest) is some(seat) {
+    a.view(seat) == b.view(seat)
+  }
+
+  if a.gives_only(guest, tool)
+      and (a.game, b.game, a.seat_of(guest)) is (some(one), some(another), some(seat)) {
+    game.screens_hide_dirt(one, another, seat)
+  }
+}
+
+proof fn commands_hide_dirt(twins: Twins, act: Act) {
+  (a, b) = (twins.a.after(act, twins.cue), twins.b.after(act, twins.b_cue()))
+
+  require twins.differ_only_in_other_dirt(), twins.have_said_the_same()
+  require act is not :advance | :join(_, _)
+
+  claim look_alike(a, b, twins.tool)
+  claim say_the_same(a, b, twins.guest) by { cases act }
+
+  views_hide_dirt(twins.a.room, twins.b.room, twins.guest, twins.tool)
+  if a is some(x) and b is some(y) { views_hide_dirt(x.room, y.room, twins.guest, twins.tool) }
+}
+
+proof fn joining_hides_dirt(twins: Twins, newcomer: GuestId, wish: Wish) {
+  a = twins.a.after(:join(newcomer, wish), twins.cue)
+  b = twins.b.after(:join(newcomer, wish), twins.b_cue())
+
+  require twins.differ_only_in_other_dirt(), twins.have_said_the_same()
+  require a?.room.gives_only(twins.guest, twins.tool) != false
+
+  claim look_alike(a, b, twins.tool)
+  claim say_the_same(a, b, twins.guest)
+
+  unfold Room.join
+  prove twins.a.room.free_seat(wish) == twins.b.room.free_seat(wish)
+  views_hide_dirt(twins.a.room, twins.b.room, twins.guest, twins.tool)
+  if a is some(x) and b is some(y) { views_hide_dirt(x.room, y.room, twins.guest, twins.tool) }
+}
+
+proof fn beat_hides_dirt(twins: Twins) {
+  a = after_beat(twins.a.room, twins.a.mail, twins.cue)
+  b = after_beat(twins.b.room, twins.b.mail, twins.b_cue())
+
+  require twins.a.room.owes_a_beat(twins.cue.now), twins.b.room.owes_a_beat(twins.cue.now)
+
+  require twins.differ_only_in_other_dirt()
+
+  claim look_alike(a, b, twins.tool) and a?.room.gives_only(twins.guest, twins.tool) != false
+  claim if twins.have_said_the_same() and twins.have_same_totals() {
+    say_the_same(a, b, twins.guest)
+  }
+
+  if (a, b, twins.a.room.game, twins.b.room.game) is (some(x), some(y), some(one), some(another)) {
+    game.beats_hide_dirt(one, another, twins.tool)
+    unfold finished_game(twins.a.room, twins.a.mail, twins.cue)
+    unfold finished_game(twins.b.room, twins.b.mail, twins.b_cue())
+    prove if twins.have_same_totals() { one.after_beat()?.1 == another.after_beat()?.1 }
+    views_hide_dirt(x.room, y.room, twins.guest, twins.tool)
+  }
+}
+
+proof fn due_beats_hide_dirt(twins: Twins) {
+  a = after_beats(twins.a.room, twins.a.mail, twins.cue)
+  b = after_beats(twins.b.room, twins.b.mail, twins.b_cue())
+
+  require twins.differ_only_in_other_dirt()
+  decreases twins.a.room.beats_left()
+
+  claim look_alike(a, b, twins.tool)
+  claim b is none or a?.room.gives_only(twins.guest, twins.tool) != false
+  claim if twins.have_said_the_same() and twins.have_same_totals() {
+    say_the_same(a, b, twins.guest)
+  }
+
+  unfold after_beats(twins.a.room, twins.a.mail, twins.cue)
+  unfold after_beats(twins.b.room, twins.b.mail, twins.b_cue())
+  prove twins.a.room.is_waiting(twins.cue.now) == twins.b.room.is_waiting(twins.cue.now)
+  if twins.a.room.owes_a_beat(twins.cue.now)
+      and after_beat(twins.a.room, twins.a.mail, twins.cue) is some(x)
+      and after_beat(twins.b.room, twins.b.mail, twins.b_cue()) is some(y) {
+    beat_hides_dirt(twins)
+    due_beats_hide_dirt(Twins { ..twins, a: x, b: y })
+    prove identical(a, after_beats(x.room, x.mail, twins.cue))
+    prove identical(b, after_beats(y.room, y.mail, twins.b_cue()))
+  }
+}
+
+proof fn gathering_hides_dirt(twins: Twins) {
+  a = after_gathering(twins.a.room, twins.a.mail, twins.cue)
+  b = after_gathering(twins.b.room, twins.b.mail, twins.b_cue())
+
+  require twins.differ_only_in_other_dirt(), twins.a.room.game is none
+
+  claim look_alike(a, b, twins.tool)
+  claim if twins.have_said_the_same() and a?.room.gives_only(twins.guest, twins.tool) != false {
+    say_the_same(a, b, twins.guest)
+  }
+
+  if (a, b) is (some(x), some(y)) {
+    room = twins.a.room
+    prove identical(room, twins.b.room)
+    if x.room.game is not none {
+      game.new_games_look_alike(
+        room.ready_teams(),
+        room.next_leader,
+        twins.cue.seeds,
+        twins.b_seeds,
+        twins.tool,
+      )
+    }
+
+    prove identical(x.room.members, y.room.members)
+    prove x.room.game?.dance == y.room.game?.dance
+    prove room.seat_of(twins.guest) == twins.b.room.seat_of(twins.guest)
+    cases x.room.game is none
+    views_hide_dirt(x.room, y.room, twins.guest, twins.tool)
+  }
+}
+
+proof fn advance_hides_dirt(twins: Twins) {
+  (a, b) = (twins.a.after(:advance, twins.cue), twins.b.after(:advance, twins.b_cue()))
+
+  require twins.differ_only_in_other_dirt(), twins.have_said_the_same()
+  require a?.room.gives_only(twins.guest, twins.tool) != false
+
+  claim look_alike(a, b, twins.tool)
+  claim say_the_same(a, b, twins.guest) or twins.end_with_different_totals()
+
+  advances_in_stages(twins.a, twins.cue)
+  advances_in_stages(twins.b, twins.b_cue())
+  prove twins.a.room.is_deserted() == twins.b.room.is_deserted()
+  if twins.a.room.is_deserted() {
+    commands_hide_dirt(twins, :abandon("The dancers have all gone"))
+  } else {
+    due_beats_hide_dirt(twins)
+  }
+
+  if twins.a.after_dancing(twins.cue) is some(x)
+      and twins.b.after_dancing(twins.b_cue()) is some(y)
+      and x.room.game is none {
+    gathering_hides_dirt(Twins { ..twins, a: x, b: y })
+    prove a is none or identical(a, after_gathering(x.room, x.mail, twins.cue))
+    prove b is none or identical(b, after_gathering(y.room, y.mail, twins.b_cue()))
+  }
+}

@@ -245,3 +245,30 @@ fn Couple.after(self, report: Report) -> Couple {
     card: Card { steps: @card.steps + [danced] },
   }
 }
+
+// Whether two dances differ only in which steps have been chosen for this beat. That somebody has
+// chosen is no secret, since the beat is played as soon as everyone has.
+pub spec fn Dance.differs_only_in_choices(self, other: Dance) -> Bool {
+  @leader == other.leader
+    and @beats_played == other.beats_played
+    and @couples.size == other.couples.size
+    and every at, couple in @couples { couple.masked() == other.couples[at].masked() }
+}
+
+spec fn Couple.masked(self) -> Couple {
+  Couple {
+    ..self,
+    leader_choice: @leader_choice.map(_ => Step.hold),
+    follower_choice: @follower_choice.map(_ => Step.hold),
+  }
+}
+
+pub proof fn only_choices_differ(a: Dance, b: Dance) {
+  require a.differs_only_in_choices(b)
+
+  claim every seat: Seat { a.is_turn_of(seat) == b.is_turn_of(seat) }
+  claim every team: Team {
+    a.couples.find_where(couple => couple.team == team)
+      == b.couples.find_where(couple => couple.team == team)
+  }
+}

@@ -1,6 +1,6 @@
 // A dance on a dirty floor. The floor is private, and gets out only as one dancer's picture, or as
 // the totals once the dance is over.
-part secrets/dirt_in_game
+part secrets/dirt_in_game, secrets/choices_in_game
 
 import ./dance { Dance }
 import ./floor { Floor, deal }

@@ -5,20 +5,26 @@ import ./seats { Seat, Tool }
 import ./square { Mark }
 import ./steps { Spot, all_spots, side }
 
-pub fn draw(dance: Dance, floor: Floor, tool: Tool) -> Text { frame(dance, sight(floor, tool)) }
+pub fn draw(dance: Dance, floor: Floor, tool: Tool) -> Text {
+  frame(places(dance), sight(floor, tool))
+}
 
 // All that this tool sees of the floor, row by row.
 fn sight(floor: Floor, tool: Tool) -> List<Mark> {
   all_spots().map(spot => floor.seen_by(tool, spot))
 }
 
-fn frame(dance: Dance, marks: [Mark]) -> Text {
+// Who is on each square, row by row.
+fn places(dance: Dance) -> List<Seat?> { all_spots().map(spot => dancer_on(dance, spot)) }
+
+fn frame(dancers: [Seat?], marks: [Mark]) -> Text {
   wall = "+{"-".repeat(3 * side)}+\n"
   var text = ""
   for y in 0..side {
     text.add("|")
     for x in 0..side {
-      text.add("{dancer_on(dance, Spot { x, y })}{marks[y * side + x].symbol} ")
+      at = y * side + x
+      text.add("{dancers[at]?.symbol() else " "}{marks[at].symbol} ")
     }
 
     text.add("|\n")
@@ -27,9 +33,9 @@ fn frame(dance: Dance, marks: [Mark]) -> Text {
   wall + text + wall
 }
 
-fn dancer_on(dance: Dance, spot: Spot) -> Text {
-  couple = dance.couples.first_where(each => each.pose.covers(spot)) else return " "
-  Seat { team: couple.team, tool: if couple.pose.broom == spot { :broom } else { :mop } }.symbol()
+fn dancer_on(dance: Dance, spot: Spot) -> Seat? {
+  couple = try dance.couples.first_where(each => each.pose.covers(spot))
+  Seat { team: couple.team, tool: if couple.pose.broom == spot { :broom } else { :mop } }
 }
 
 // If two floors differ only in what a dancer mustn't see, their pictures are the same.
@@ -39,4 +45,14 @@ pub proof fn pictures_are_alike(dance: Dance, a: Floor, b: Floor, tool: Tool) {
   claim draw(dance, a, tool) == draw(dance, b, tool)
 
   prove sight(a, tool) == sight(b, tool)
+}
+
+pub proof fn pictures_hide_choices(a: Dance, b: Dance, floor: Floor, tool: Tool) {
+  require a.differs_only_in_choices(b)
+
+  claim draw(a, floor, tool) == draw(b, floor, tool)
+
+  dance.only_choices_differ(a, b)
+  prove every spot: Spot { dancer_on(a, spot) == dancer_on(b, spot) }
+  prove places(a) == places(b)
 }

@@ -1,5 +1,5 @@
 // One ballroom and the players in it. It uses no ports: what it has to say goes into a Mail.
-part secrets/worlds, secrets/dirt_in_room
+part secrets/worlds, secrets/dirt_in_room, secrets/choices_in_room
 
 import ./dance { Dance }
 import ./game { Game, Seeds }

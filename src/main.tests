@@ -1,4 +1,5 @@
 // These tests run the real main on a simulated network and clock.
+import random
 import tasks
 import server/scenarios { checkpoint, close, run_command, send_sigterm, wait, write_bytes }
 import ./screens { marks_in }
@@ -248,4 +249,131 @@ test "each dance has new dirt, and spills lie on dust only as often as by chance
     // A third of the 420 spills should, and 40 is over four standard deviations.
     expect (spills_on_dust - 140).abs() <= 40
   })
+}
+
+// The next tests run the server twice, with only a secret changed, and compare all that the players
+// are sent. So they cover the hall and the connections, where the proofs in secrets/ stop.
+
+// Answers the hall's draws, which are for dust and for spills in turn.
+shared type Dealer { dust: u32, spills: u32, draws: Int = 0 }
+
+Dealer is Random {
+  fn below(edit self, n: Int) -> Int {
+    if n < 1 << 62 { return 0 }  // This isn't for a seed.
+    @draws += 1
+    (@draws << 32) + Int(if @draws % 2 == 1 { @dust } else { @spills })
+  }
+
+  forward bytes
+}
+
+// All that each connection has been sent.
+type Transcripts { heard: Map<Text, Text> = Map() }
+
+fn Transcripts.say(edit self, player: Str, lines: Str) {
+  reply = send(player, lines)
+  @heard.get_or_insert(player, "").add(reply)
+}
+
+fn Transcripts.play_until(edit self, edit rng: random.Rng, players: [Str], news: Str, times: Int) {
+  for _ in 0..500 {
+    if @heard[players[0]].count(news) >= times { return }
+    step = ["n", "e", "s", "w", "cw", "ccw", "swap"][rng.below(7)]
+    for player in players {
+      line = ["look", "ready", "join", "hold", "oops"].get(rng.below(20)) else step
+      @say(player, "{line}\n")
+    }
+  }
+
+  panic("the dance is stuck")
+}
+
+// Three couples dance, and lose two dancers on the way. Then two couples dance, and one watches.
+fn evening(take dealer: Dealer, steps_seed: u64) -> Transcripts {
+  var all = Transcripts {}, rng = random.new(steps_seed)
+  with Random = take dealer {
+    with_server(() => {
+      for player in six { all.say(player, "join {player}\n") }
+      for player in six { all.say(player, "ready\nlook\n") }
+      all.play_until(edit rng, six, "Bar 4 ", 1)
+      _ = tasks.sleep(65s)  // Two beats are late, and no step races a deadline.
+      all.play_until(edit rng, six, "Bar 9 ", 1)
+      close("c mop")
+      all.say("c broom", "leave\njoin c mop\nlook\n")
+      all.play_until(edit rng, four, "The music ends.", 1)
+
+      for player in four { all.say(player, "look\nready\n") }
+      all.say("onlooker", "join\nlook\n")
+      all.play_until(edit rng, four[..] + ["onlooker"], "The music ends.", 2)
+      for player in four[..] + ["onlooker"] { all.say(player, "look\nleave\nquit\n") }
+    })
+  }
+
+  all
+}
+
+// Leaves out the floor's totals and the winners, which only the lines after the last beat may give.
+fn without_totals(heard: Str) -> List<Text> {
+  var lines = List<Text>(), is_scoring = false
+  for line in heard.lines() {
+    if not is_scoring {
+      lines.push(line)
+      is_scoring = line == "The music ends."
+    } else if line.words().list() is [couple, "scores", _, _, "cleaned,", _, "muddied,", ..] {
+      lines.push("{couple} {line.cut_text("muddied,").1 else ""}")
+    } else {
+      expect line.ends_with(" wins!") or line.ends_with(" share the win!")
+      is_scoring = false
+    }
+  }
+
+  lines
+}
+
+test "all evening, only the totals depend on dirt that a player mustn't see" (steps_seed: u64)
+    with scenarios {
+  original = evening(Dealer { dust: 1, spills: 2 }, steps_seed)
+  new_dust = evening(Dealer { dust: 3, spills: 2 }, steps_seed)
+  new_spills = evening(Dealer { dust: 1, spills: 4 }, steps_seed)
+  for player, heard in original.heard {
+    sees_dust = without_totals(heard) != without_totals(new_dust.heard[player])
+    sees_spills = without_totals(heard) != without_totals(new_spills.heard[player])
+    expect (sees_dust, sees_spills) == (player.ends_with("broom"), player.ends_with("mop"))
+  }
+
+  expect original.heard["a mop"].contains("A misses the beat.")
+  expect original.heard["onlooker"].contains("A dance is under way.")
+}
+
+// `chooser` picks a third step. The others then do all that they can, short of ending the beat.
+fn third_beat(chooser: Str, secret: Str) -> Transcripts {
+  var all = Transcripts {}
+  with Random = Dealer { dust: 1, spills: 2 } {
+    with_server(() => {
+      seat_and_ready(four)
+      for player in ["a broom", "b broom", "a mop", "b mop"] { all.say(player, "hold\n") }
+      all.say("onlooker", "join\n")
+      expect send(chooser, "{secret}\n").ends_with("You choose {secret}.\n")
+
+      // The partner's n is the secret step in one run, and not in the other.
+      others = ["a broom", "a mop", "b broom", "onlooker"].filter(player => player != chooser)
+      for player in others { all.say(player, "look\nready\njoin\nhelp\nn\nlook\ncw\n") }
+      all.say("b broom", "leave\njoin b\njoin\nlook\n")
+      close(chooser)
+      _ = tasks.sleep(20s)
+      for player in others + ["b mop"] { all.say(player, "look\n") }
+
+      news = send("b mop", "n\n")
+      expect news.contains(if secret == "n" { "A glides north." } else { "A stumbles" })
+    })
+  }
+
+  all
+}
+
+test "until the beat is over, nothing that the others are sent depends on a third step"
+    with scenarios {
+  chooser = each("a broom", "a mop")
+  secret = each("e", "s", "w", "cw", "ccw", "swap", "hold")
+  expect third_beat(chooser, secret) == third_beat(chooser, "n")
 }

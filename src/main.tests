@@ -2,7 +2,8 @@
 import random
 import tasks
 import server/scenarios { checkpoint, close, run_command, send_sigterm, wait, write_bytes }
-import ./screens { marks_in }
+import ./referee { Referee }
+import ./screens { dancers_in, marks_in }
 
 fn with_server(scenario: fn()) {
   scenarios.run(main, settings: ["--listen", "127.0.0.1:8090"], scenario)
@@ -88,6 +89,7 @@ test "a shutdown says good night, and doesn't wait for players" with scenarios {
 
 const four = ["a broom", "a mop", "b broom", "b mop"]
 const six = ["a broom", "a mop", "b broom", "b mop", "c broom", "c mop"]
+const moves = ["n", "e", "s", "w", "cw", "ccw", "swap"]
 
 // Each player's connection is named for the seat that they ask for.
 fn seat_and_ready(players: [Str]) {
@@ -251,6 +253,50 @@ test "each dance has new dirt, and spills lie on dust only as often as by chance
   })
 }
 
+// Brooms lead, and partners always agree. Returns all that A's broom hears of the beat.
+fn dance_beat(beat: Int, steps: [Str]) -> Text {
+  var heard = ""
+  for at, player in six {
+    if beat % 3 == 2 or beat % 3 == at % 2 {
+      reply = send(player, "{steps[at / 2]}\n")
+      if at == 0 { heard.add(reply) }
+    }
+  }
+
+  heard + receive("a broom")
+}
+
+test "every picture and the final scores agree with a referee" (seed: u64) with scenarios {
+  with_server(() => {
+    seat_and_ready(six)
+    var rng = random.new(seed), screen = send("a broom", "look\n")
+    var referee = Referee(marks_in(screen), marks_in(send("a mop", "look\n")))
+    for beat in 0..35 {
+      screen = dance_beat(beat, List.filled_by(3, _ => moves[rng.below(moves.size)]))
+      referee.watch_beat(dancers_in(screen), screen)
+      for player in six {
+        own_dirt = if player.ends_with("broom") { referee.dust } else { referee.spills }
+        expect marks_in(send(player, "look\n")) == own_dirt
+      }
+    }
+
+    // No picture follows the last beat, so all swap, which only changes the case of each letter.
+    news = dance_beat(35, ["swap"; 3])
+    referee.watch_beat(dancers_in(screen).map(letter => letter ^ 0x20), news)
+    expect news.contains(referee.results())
+  })
+}
+
+test "a dancer who stops reading holds up nobody else" with scenarios {
+  with_server(() => {
+    seat_and_ready(four)
+    _ = write_bytes("b mop", "help\n".repeat(200), 0s)  // The replies fill the socket's buffer.
+    _ = tasks.sleep(31s * 36)
+    heard = receive("a mop")
+    expect heard.contains("B's mop has left.") and heard.contains("The music ends.")
+  })
+}
+
 // The next tests run the server twice, with only a secret changed, and compare all that the players
 // are sent. So they cover the hall and the connections, where the proofs in secrets/ stop.
 
@@ -278,7 +324,7 @@ fn Transcripts.say(edit self, player: Str, lines: Str) {
 fn Transcripts.play_until(edit self, edit rng: random.Rng, players: [Str], news: Str, times: Int) {
   for _ in 0..500 {
     if @heard[players[0]].count(news) >= times { return }
-    step = ["n", "e", "s", "w", "cw", "ccw", "swap"][rng.below(7)]
+    step = moves[rng.below(moves.size)]
     for player in players {
       line = ["look", "ready", "join", "hold", "oops"].get(rng.below(20)) else step
       @say(player, "{line}\n")

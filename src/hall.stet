@@ -55,6 +55,11 @@ pub fn Hall.depart(edit self, edit tx: Tx, guest: GuestId) {
 }
 
 pub fn Hall.run(edit self, edit tx: Tx, guest: GuestId, command: Command) fails Refusal {
+  // A step is the one that was sent, and counts for its sender's seat.
+  claim before Room.choose(_, seat, step) {
+    command == :step(step) and (old @guests).get(guest)?.place?.seat == seat
+  }
+
   var mail = Mail.new()
   match command {
     :join(name, wish) => @join(edit mail, guest, name, wish)

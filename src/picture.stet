@@ -44,6 +44,7 @@ pub proof fn pictures_are_alike(dance: Dance, a: Floor, b: Floor, tool: Tool) {
 
   claim draw(dance, a, tool) == draw(dance, b, tool)
 
+  // The frame is given nothing else of the floor.
   prove sight(a, tool) == sight(b, tool)
 }
 
@@ -52,7 +53,6 @@ pub proof fn pictures_hide_choices(a: Dance, b: Dance, floor: Floor, tool: Tool)
 
   claim draw(a, floor, tool) == draw(b, floor, tool)
 
-  dance.only_choices_differ(a, b)
   prove every spot: Spot { dancer_on(a, spot) == dancer_on(b, spot) }
   prove places(a) == places(b)
 }

@@ -26,6 +26,7 @@ pub fn Mail.send(edit self, to: GuestId, text: Str) {
   @letters.push(Letter { to, text })
 }
 
+// All the text that a guest has been sent, in order.
 pub spec fn Mail.sent_to(self, guest: GuestId) -> [u8] {
   opaque
   @letters.flat_map(letter => if letter.to == guest { letter.text.bytes } else { [] })
@@ -138,7 +139,10 @@ pub fn Room.show(self, edit mail: Mail, seat: Seat, preface: Str = "") {
         + if @seat_of(guest) == seat { preface + @view(seat) } else { "" }
   }
 
+  // Like the other `returns _` claims here, this lets the proofs in secrets/ use the one above.
   claim @view(seat) returns _
+
+  // Only a dancer is shown any dirt, and only their own kind.
   claim before Square.seen_by(_, tool) { tool == seat.tool and @is_dancing(seat) }
 
   mail.send(@members[seat].guest, preface + @view(seat))
@@ -286,7 +290,6 @@ fn Room.start_dance(edit self, edit mail: Mail, cue: Cue) {
   @game = game
   @next_leader = @next_leader.other()
   @members = no_longer_ready(@members, teams)
-  prove every guest: GuestId { @seat_of(guest) == (old self).seat_of(guest) }
   @begin_beat(edit mail, cue)
 }
 

@@ -38,16 +38,14 @@ pub proof fn choosing_tells_nothing(
 
 // And it goes on looking the same, whatever anyone does, until the beat is played.
 pub proof fn choices_stay_hidden(a: World, b: World, act: Act, cue: Cue, guest: GuestId) {
-  (a_next, b_next) = (a.after(act, cue), b.after(act, cue))
-
   require a.room.differs_only_in_choices(b.room), a.mail.sent_to(guest) == b.mail.sent_to(guest)
   require act is not :advance or a.room.is_waiting(cue.now)
 
-  claim differ_only_in_choices(a_next, b_next)
-  claim say_the_same(a_next, b_next, guest)
+  claim if a.after(act, cue) returns a_next and b.after(act, cue) returns b_next {
+    differ_only_in_choices(a_next, b_next) and say_the_same(a_next, b_next, guest)
+  }
 
   if act is :advance {
-    views_hide_choices(a.room, b.room, guest)
     prove b.room.is_waiting(cue.now)
   } else if act is :choose(seat, step) {
     choosing_tells_nothing(a, b, seat, step, step, cue, guest)

@@ -132,9 +132,10 @@ proof fn beat_hides_dirt(twins: Twins) {
 
   if (a, b, twins.a.room.game, twins.b.room.game) is (some(x), some(y), some(one), some(another)) {
     game.beats_hide_dirt(one, another, twins.tool)
+
+    // If this beat is the last, its games are the ones whose totals are compared.
     unfold finished_game(twins.a.room, twins.a.mail, twins.cue)
     unfold finished_game(twins.b.room, twins.b.mail, twins.b_cue())
-    prove if twins.have_same_totals() { one.after_beat()?.1 == another.after_beat()?.1 }
     views_hide_dirt(x.room, y.room, twins.guest, twins.tool)
   }
 }
@@ -152,16 +153,11 @@ proof fn due_beats_hide_dirt(twins: Twins) {
     say_the_same(a, b, twins.guest)
   }
 
-  unfold after_beats(twins.a.room, twins.a.mail, twins.cue)
-  unfold after_beats(twins.b.room, twins.b.mail, twins.b_cue())
-  prove twins.a.room.is_waiting(twins.cue.now) == twins.b.room.is_waiting(twins.cue.now)
   if twins.a.room.owes_a_beat(twins.cue.now)
       and after_beat(twins.a.room, twins.a.mail, twins.cue) is some(x)
       and after_beat(twins.b.room, twins.b.mail, twins.b_cue()) is some(y) {
     beat_hides_dirt(twins)
     due_beats_hide_dirt(Twins { ..twins, a: x, b: y })
-    prove identical(a, after_beats(x.room, x.mail, twins.cue))
-    prove identical(b, after_beats(y.room, y.mail, twins.b_cue()))
   }
 }
 
@@ -219,6 +215,8 @@ proof fn advance_hides_dirt(twins: Twins) {
       and twins.b.after_dancing(twins.b_cue()) is some(y)
       and x.room.game is none {
     gathering_hides_dirt(Twins { ..twins, a: x, b: y })
+
+    // With no dance under way, gathering is the last stage in both rooms.
     prove a is none or identical(a, after_gathering(x.room, x.mail, twins.cue))
     prove b is none or identical(b, after_gathering(y.room, y.mail, twins.b_cue()))
   }

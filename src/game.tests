@@ -48,3 +48,18 @@ test "a third step is secret until the beat is played" {
   expect game.choose(chooser.partner(), :e)
   expect game.play_beat().starts_with("A stumbles: the leader chose cw, the follower e.\n")
 }
+
+test "the news names each step for what it is" {
+  var game = Game.new([:a, :b], :broom, Seeds { dust: 1, spills: 2 })
+  for (step, words) in [
+    (Step.e, "glides east"),
+    (Step.n, "glides north"),
+    (Step.s, "glides south"),
+    (Step.w, "glides west"),
+    (Step.cw, "turns clockwise"),
+    (Step.ccw, "turns counterclockwise"),
+    (Step.swap, "swaps places"),
+  ] {
+    expect game.dance_beat(step, :hold) == "A {words}.\nB holds still.\n"
+  }
+}

@@ -154,3 +154,16 @@ test "whatever the players did, the music ends if they all go quiet" (events: Li
   for round in 1..=37 { room.advance(edit mail, after(elapsed + 30s * round)) }
   expect room.game is none and room.deadline is none
 }
+
+test "dancers say ready again for each dance, and someone who sat out stays ready" {
+  players = each(4..=6)
+  var mail = Mail.new()
+  var room = ready_room(edit mail, players)
+  for wait in [0s, 30s] {
+    if room.game is none { room.advance(edit mail, after(wait)) }
+  }
+
+  room.dance_out(edit mail, 1)
+  still_ready = all_seats().filter(seat => room.is_ready(seat)).map(seat => seat.title())
+  expect still_ready.join(", ") == if players == 5 { "C's broom" } else { "" }
+}

@@ -6,9 +6,11 @@
 - **What is an "unswept" square?** Taken as one that still has dust on it. A spill with no dust
   under it can be mopped without a sweep.
 - **Who sees mud, and the score?** Either would tell a mop where dust was. So only brooms see mud,
-  and the marks for the floor come at the end, as totals that name no square.
+  and the marks for the floor come at the end, as totals that name no square. They do tell a mop how
+  many dusty squares it muddied, and a broom something of the spills, once that floor is out of play.
 - **What if partners choose different third steps?** They stumble, and stay where they were. Once
-  the beat is over, the room is told what each chose.
+  the beat is over, the room is told what each chose. Only the step is secret: a dancer can tell that
+  the others have chosen, since the beat is played as soon as all have.
 - **Are diagonal squares neighbors?** Taken as no. Partners always share a side.
 
 ## Rules that must always hold

@@ -200,6 +200,17 @@ test "an onlooker who comes and goes doesn't disturb the dancers" with scenarios
   })
 }
 
+test "a stranger who comes and goes can't cost a waiting player their seat" with scenarios {
+  with_server(() => {
+    _ = send("ann", "join\nready\n")
+
+    // Ann's link is too slow for any of this to reach her yet. It's about 200 KB of news.
+    for _ in 0..10 { _ = send("heckler", "join\nleave\n".repeat(500)) }
+    expect receive("ann").ends_with("A's mop has arrived.\nA's mop has left.\n")
+    expect send("ann", "look\n").starts_with("Here: A's broom (ready).\n")
+  })
+}
+
 test "a beat waits as long as --beat says, or else 30 seconds" with scenarios {
   (flag, beat_time) = each(("--beat 5s", 5s), ("", 30s), ("--beat 5m", 5m))
   scenarios.run(main, settings: "--listen 127.0.0.1:8090 {flag}".words().list(), () => {

@@ -5,19 +5,16 @@ import tasks
 import ./commands { Command }
 import ./game { Seeds }
 import ./help
+import ./outbox { Outbox }
 import ./room { Cue, GuestId, Mail, Refusal, Room }
 import ./seats { Seat, Wish }
 
-const max_outbox_size = 64 << 10  // A guest who falls further behind than this is disconnected.
 const output_added = tasks.Notify.new()
 
 pub shared port Shared = SharedState<Hall>
 
-// If `is_last` is set, the connection ends once the text has been sent.
-pub data Outbox { text: Text = "", is_last: Bool = false }
-
 data Place { room: Text, seat: Seat }
-data Guest { outbox: Outbox = Outbox {}, place: Place? = none }
+data Guest { outbox: Outbox = Outbox.new(), place: Place? = none }
 
 // A room lasts only while someone is in it, so the listener's limit on connections bounds both
 // tables.
@@ -59,6 +56,8 @@ pub fn Hall.run(edit self, edit tx: Tx, guest: GuestId, command: Command) fails 
   claim before Room.choose(_, seat, step) {
     command == :step(step) and (old @guests).get(guest)?.place?.seat == seat
   }
+
+  claim before Outbox.close { command is :quit }
 
   var mail = Mail.new()
   match command {
@@ -158,15 +157,5 @@ pub fn Hall.tell(edit self, edit tx: Tx, guest: GuestId, text: Str) {
 pub fn Hall.has_output(self, guest: GuestId) -> Bool { @guests.at(guest).outbox.text != "" }
 
 pub fn Hall.take_outbox(edit self, guest: GuestId) -> Outbox {
-  replace(edit @guests.at_to_edit(guest).outbox, Outbox {})
-}
-
-fn Outbox.add(edit self, text: Str) {
-  if @text.size + text.size > max_outbox_size { @close("! You fell too far behind.\n") }
-  if not @is_last { @text.add(text) }
-}
-
-fn Outbox.close(edit self, last_words: Str) {
-  if not @is_last { @text.add(last_words) }
-  @is_last = true
+  replace(edit @guests.at_to_edit(guest).outbox, Outbox.new())
 }

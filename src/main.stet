@@ -4,8 +4,9 @@ import cli
 import net
 import tasks
 import server/listener
-import ./hall { Shared }
+import ./hall { Hall, Shared }
 import ./metronome
+import ./outbox { Outbox }
 import ./room { Room }
 import ./scores
 import ./square { Square }
@@ -15,6 +16,9 @@ import ./talk
 claim never uses Square.seen_by except [Room.show]
 claim never uses Square.is_cleaned_by except [scores.judge]
 claim never uses Square.is_muddied_by except [scores.judge]
+
+// The hall hangs up only on a command to quit.
+claim never uses Outbox.close except [Hall.run]
 
 // The longest keeps a dancer's turns well within a connection's idle timeout.
 type BeatTime = Duration where 1s <= it <= 5m, "has to be from 1s to 5m"

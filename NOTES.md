@@ -22,6 +22,7 @@
    chose it, and nobody learns my choice until the beat is over.
 6. We score for just the squares that we cleaned and the figures that we really danced.
 7. A dancer who goes quiet or hangs up can't stop the music for the rest of us.
+8. However much news other players cause, it doesn't cost me my connection while I keep reading.
 
 ## Other rules that a player would notice
 - The floor is 8 by 8, with 20 dusty squares and 14 spills. They're dealt apart, so a square may have
@@ -39,5 +40,6 @@
 - Someone who sits out hears the steps and the scores, but sees no dirt. Dancers aren't told when
   onlookers come and go.
 - The server can't tell if one person holds two connections, and so sees both kinds of dirt.
-- A connection is closed after 30 minutes of silence, a line of over 256 bytes, or 64 KiB of output
-  that's waiting to be sent. A mistyped line is only refused.
+- A connection is closed after 30 minutes of silence, a line of over 256 bytes, or a minute in which
+  it reads none of the output that's waiting. A mistyped line is only refused.
+- Someone who falls 64 KiB behind misses the older half of it, and is told so.

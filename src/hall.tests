@@ -10,14 +10,15 @@ fn Hall.start_dance(edit self, edit tx: Tx) -> List<GuestId> {
   guests
 }
 
-test "a guest who stops reading is cut off once the outbox is full" {
+test "a guest who falls behind keeps their connection, and the newest news" {
   var hall = Hall { beat_time: 30s }, tx = Tx.for_test()
   guest = hall.arrive()
-  for _ in 0..100 { hall.tell(edit tx, guest, "x".repeat(1024)) }
+  lines = List.filled_by(100, at => "{at.zero_pad(1023)}\n")
+  for line in lines { hall.tell(edit tx, guest, line) }
 
   outbox = hall.take_outbox(guest)
-  expect outbox.is_last
-  expect outbox.text == "x".repeat(65_536) + "! You fell too far behind.\n"
+  expect not outbox.is_last
+  expect outbox.text == "! You fell behind, and missed some news.\n" + lines[65..].join("")
 }
 
 test "an abandoned dance is never due again, and its room goes with the last guest" {

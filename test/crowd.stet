@@ -1,0 +1,63 @@
+// Fills the built server with as many guests as it admits, who then make it hold all that they can.
+// It mustn't run out of memory, and drop the one guest who reads.
+import exec
+import net
+import settings
+
+// Returns all that was heard, up to the wanted text or the end of the connection.
+fn read_until(client: net.Conn, wanted: Str) -> Text {
+  var heard = ""
+  while not heard.contains(wanted) {
+    bytes = client.next() else break
+    heard.add(bytes.utf8_lossy())
+  }
+
+  heard
+}
+
+// Each room is left with one free seat.
+fn fill_hall(port: net.Port) -> List<net.Conn> {
+  var crowd = List<net.Conn>()
+  loop {
+    client = net.connect("127.0.0.1", port)
+    client.add("join room-{crowd.size / 5}\n")
+    heard = read_until(client, "> Say ready")
+    if heard == "! The hall is full. Try again later.\n" { return crowd }
+    if not heard.contains("You are") { panic("a guest was neither seated nor turned away") }
+    crowd.push(client)
+  }
+}
+
+// Gives everyone in the room more news than an outbox holds.
+fn heckle(reader: net.Conn, room: Int) {
+  for _ in 0..20 {
+    reader.add("join room-{room}\nleave\n".repeat(100) + "figures\n")
+    if not read_until(reader, "after that.").contains("after that.") {
+      panic("the server hung up on a guest who was reading")
+    }
+  }
+}
+
+fn main() {
+  program = Env.get("PROGRAM") else panic("PROGRAM isn't set")
+  port = settings.port("PORT") else panic("PORT isn't set")
+  command = exec.any_program(program, ["--listen", "127.0.0.1:{port}"])
+  memory = exec.EnvVar { name: "STET_MEMORY", value: "64M" }
+  start = exec.Start { output: :pipe, error: :inherit, settings: [memory] }
+  :started(server) = exec.start(command, start) else panic("the server didn't start")
+  if Exec.stream(server, :output)?.next() is none { panic("the server didn't start") }
+
+  reader = net.connect("127.0.0.1", port)
+  reader.add("figures\n")
+  _ = read_until(reader, "after that.")
+  crowd = fill_hall(port)
+  if crowd.size < 60 { panic("the hall was full too soon") }
+
+  // They never read the replies, which fill the buffers of their connections.
+  for client in crowd { _ = Net.write_some(client, "help\n".repeat(24_000)) }
+  for _ in 0..2 {
+    for room in 0..crowd.size.ceil_div(5) { heckle(reader, room) }
+  }
+
+  if exec.stop(server, :term, 10s) is not :exited(0) { panic("the server didn't stop cleanly") }
+}

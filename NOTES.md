@@ -43,3 +43,4 @@
 - A connection is closed after 30 minutes of silence, a line of over 256 bytes, or a minute in which
   it reads none of the output that's waiting. A mistyped line is only refused.
 - Someone who falls 64 KiB behind misses the older half of it, and is told so.
+- The hall admits up to about 1,600 guests for each GiB of memory, and tells the next that it's full.

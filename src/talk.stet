@@ -15,7 +15,9 @@ pub const options: listener.Options = listener.Options {
   idle_timeout: 30m,
   shutdown_timeout: 4s,
   files_per_connection: 0,
-  memory_per_connection: 128 << 10,  // A full outbox, and one more that's being sent.
+  // A guest who stops reading takes about 250 KB: a full outbox, one more that's being sent, and
+  // the connection's own buffers for input and output.
+  memory_per_connection: 320 << 10,
   limits: tasks.Limits { cpu: :per_slice(10s), memory: 2 << 20 },
 }
 

@@ -180,6 +180,14 @@ test "a quiet player holds up neither the start nor the dance" with scenarios {
   })
 }
 
+test "someone who arrives during the last call is told of it" with scenarios {
+  with_server(() => {
+    _ = send("wallflower", "join c\n")
+    seat_and_ready(four)
+    expect send("latecomer", "join\n").contains("Last call!")
+  })
+}
+
 test "the rules and the figures can be read without a seat, on a narrow terminal" with scenarios {
   with_server(() => {
     text = send("ann", "help\nfigures\n")

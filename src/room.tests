@@ -133,26 +133,49 @@ test "a last call is canceled if a ready couple breaks up" {
 
 type Event = join(Wish) | ready(Seat) | step(Seat, Step) | leave(Seat) | wait(u8)
 
-test "whatever the players did, the music ends if they all go quiet" (events: List<Event>) {
-  var mail = Mail.new(), elapsed = 0s
-  var room = ready_room(edit mail, each(4..=6))
-  room.advance(edit mail, cue)
+// Returns the time that the events took.
+fn Room.go_through(edit self, edit mail: Mail, events: [Event]) -> Duration {
+  var elapsed = 0s
+  @advance(edit mail, cue)
   for at, event in events {
     {
       match event {
-        :join(wish) => _ = room.join(edit mail, GuestId(10 + at), wish)
-        :ready(seat) => if room.members.has(seat) { room.mark_ready(edit mail, seat) }
-        :step(seat, step) => if room.members.has(seat) { room.choose(seat, step) }
-        :leave(seat) => if room.members.has(seat) { room.leave(edit mail, seat) }
+        :join(wish) => _ = @join(edit mail, GuestId(10 + at), wish)
+        :ready(seat) => if @members.has(seat) { @mark_ready(edit mail, seat) }
+        :step(seat, step) => if @members.has(seat) { @choose(seat, step) }
+        :leave(seat) => if @members.has(seat) { @leave(edit mail, seat) }
         :wait(seconds) => elapsed += Duration.from_seconds(seconds)
       }
     } catch Refusal(_) {}
 
-    room.advance(edit mail, after(elapsed))
+    @advance(edit mail, after(elapsed))
   }
 
+  elapsed
+}
+
+test "whatever the players did, the music ends if they all go quiet" (events: List<Event>) {
+  var mail = Mail.new()
+  var room = ready_room(edit mail, each(4..=6))
+  elapsed = room.go_through(edit mail, events)
   for round in 1..=37 { room.advance(edit mail, after(elapsed + 30s * round)) }
   expect room.game is none and room.deadline is none
+}
+
+test "whatever the players did, a room truly says if a dance is coming" (events: List<Event>) {
+  var mail = Mail.new()
+  var room = ready_room(edit mail, each(3..=6))
+  elapsed = room.go_through(edit mail, events)
+  is_under_way = room.game is not none
+  views = room.members.keys().filter(seat => not room.is_dancing(seat)).map(seat => room.view(seat))
+
+  room.advance(edit mail, after(elapsed + 30s))
+  is_coming = not is_under_way and room.game is not none
+  for view in views {
+    expect view.contains("A dance is under way.") == is_under_way
+    expect view.contains("A dance needs two couples") == (not is_under_way and not is_coming)
+    expect view.contains("Last call!") == is_coming
+  }
 }
 
 test "dancers say ready again for each dance, and someone who sat out stays ready" {

@@ -154,10 +154,12 @@ fn Room.view(self, seat: Seat) -> Text {
 
   present = all_seats().filter(each => @members.has(each))
   names = present.map(each => each.title() + if @is_ready(each) { " (ready)" } else { "" })
-  status = if @game is none {
-    "A dance needs two couples who are ready."
-  } else {
+  status = if @game is not none {
     "A dance is under way."
+  } else if @deadline is not none {
+    "Last call! The couples who are ready start within {last_call}."
+  } else {
+    "A dance needs two couples who are ready."
   }
 
   prompt = if @is_ready(seat) { "" } else { "> Say ready to be in the next dance.\n" }

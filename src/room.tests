@@ -131,6 +131,21 @@ test "a last call is canceled if a ready couple breaks up" {
   expect room.game is none and room.deadline is none
 }
 
+test "someone who isn't ready can't put off the last call" {
+  var mail = Mail.new()
+  var room = ready_room(edit mail, 5)
+  room.advance(edit mail, cue)
+  for second in 1..30 {
+    seat = room.join(edit mail, GuestId(9), Wish {})
+    room.leave(edit mail, seat)
+    room.advance(edit mail, after(1s * second))
+  }
+
+  expect room.game is none
+  room.advance(edit mail, after(30s))
+  expect room.game is not none
+}
+
 type Event = join(Wish) | ready(Seat) | step(Seat, Step) | leave(Seat) | wait(u8)
 
 // Returns the time that the events took.

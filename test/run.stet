@@ -52,6 +52,9 @@ fn main() {
     else panic("the server didn't start")
   if Exec.stream(server, :output)?.next() is none { panic("the server didn't start") }
 
+  :started(rival) = exec.start(command, exec.Start {}) else panic("a second server didn't start")
+  if Exec.wait(rival) is not :exited(1) { panic("a server that can't listen didn't exit with 1") }
+
   clients = seat_players(port)
   for client in clients { client.add("ready\n") }
   for bar in 1..=12 {

@@ -73,10 +73,7 @@ pub fn Hall.run(edit self, edit tx: Tx, guest: GuestId, command: Command) fails 
       mail.send(guest, "You choose {step.name}.\n")
       @advance(edit mail, place.room)
     }
-    :look => {
-      place = @place_of(guest)
-      @rooms.at(place.room).show(edit mail, place.seat)
-    }
+    :look => @look(edit mail, guest)
     :figures => mail.send(guest, help.figure_list())
     :help => mail.send(guest, help.rules())
     :leave => {
@@ -91,6 +88,14 @@ pub fn Hall.run(edit self, edit tx: Tx, guest: GuestId, command: Command) fails 
 
 fn Hall.place_of(self, guest: GuestId) -> Place {
   @guests.at(guest).place else fail Refusal.not_seated
+}
+
+fn Hall.look(self, edit mail: Mail, guest: GuestId) {
+  // Only the asker's own view is drawn.
+  claim before Room.show(_, _, seat, _) { @guests.get(guest)?.place?.seat == seat }
+
+  place = @place_of(guest)
+  @rooms.at(place.room).show(edit mail, place.seat)
 }
 
 fn Hall.join(edit self, edit mail: Mail, guest: GuestId, name: Str, wish: Wish) {

@@ -4,6 +4,7 @@ import cli
 import net
 import tasks
 import server/listener
+import ./dance { Dance }
 import ./hall { Hall, Shared }
 import ./metronome
 import ./outbox { Outbox }
@@ -16,6 +17,13 @@ import ./talk
 claim never uses Square.seen_by except [Room.show]
 claim never uses Square.is_cleaned_by except [scores.judge]
 claim never uses Square.is_muddied_by except [scores.judge]
+
+// A picture is drawn, and a choice is read, only by way of calls that src/secrets/ covers. So a new
+// method can't give away a secret by drawing a partner's view, or by trying a beat on a copy.
+claim never uses Room.show except [Hall.look, Room.join, Room.advance, Room.abandon_dance]
+claim never uses Dance.play_beat except [Room.advance]
+claim never uses Dance.choose except [Room.choose]
+claim never uses Room.advance except [Hall.advance]
 
 // The hall hangs up only on a command to quit.
 claim never uses Outbox.close except [Hall.run]

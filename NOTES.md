@@ -6,12 +6,20 @@
 - **What is an "unswept" square?** Taken as one that still has dust on it. A spill with no dust
   under it can be mopped without a sweep.
 - **Who sees mud, and the score?** Either would tell a mop where dust was. So only brooms see mud,
-  and the marks for the floor come at the end, as totals that name no square. They do tell a mop how
-  many dusty squares it muddied, and a broom something of the spills, once that floor is out of play.
+  and the marks for the floor come at the end, as totals. A dancer can still work out some of the other
+  dirt from them: a mop that touched one square and is told "1 muddied" knows that it was dusty. Taken
+  as allowed, since that floor is out of play. Naming only the winner would give away less.
 - **What if partners choose different third steps?** They stumble, and stay where they were. Once
   the beat is over, the room is told what each chose. Only the step is secret: a dancer can tell that
   the others have chosen, since the beat is played as soon as all have.
 - **Are diagonal squares neighbors?** Taken as no. Partners always share a side.
+- **Must each seat be a different person?** The server can't tell if one person holds two connections,
+  and so sees both kinds of dirt. Preventing that would take accounts or invitations.
+- **Does waiting count as silence?** Taken as yes. So a player who has waited 30 minutes since saying
+  `ready` is disconnected, even if their dance has just begun and they haven't had a turn. The
+  alternative is to stop that clock for a player who is ready, and let them hold a seat for ever.
+- **Should comings and goings be limited?** Taken as no. A stranger can fill the screens of players who
+  are waiting, though not of dancers, by joining and leaving. The remedy is another room.
 
 ## Rules that must always hold
 1. My partner and I finish every beat on neighboring squares, or we both stay where we were.
@@ -39,7 +47,6 @@
   them, and their couple stays on the floor and is scored. If all dancers leave, there's no score.
 - Someone who sits out hears the steps and the scores, but sees no dirt. Dancers aren't told when
   onlookers come and go.
-- The server can't tell if one person holds two connections, and so sees both kinds of dirt.
 - A connection is closed after 30 minutes of silence, a line of over 256 bytes, or a minute in which
   it reads none of the output that's waiting. A mistyped line is only refused.
 - Someone who falls 64 KiB behind misses the older half of it, and is told so.

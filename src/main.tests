@@ -1,7 +1,9 @@
 // These tests run the real main on a simulated network and clock.
 import random
 import tasks
-import server/scenarios { checkpoint, close, run_command, send_sigterm, wait, write_bytes }
+import server/scenarios {
+  checkpoint, close, run_command, send_sigterm, wait, write_bytes, write_bytes_until,
+}
 import ./referee { Referee }
 import ./screens { dancers_in, marks_in }
 
@@ -237,6 +239,29 @@ test "the server won't start with a beat of under a second or over five minutes"
     outcome = run_command("--listen 127.0.0.1:8090 --beat {each("999ms", "301s")}")
     expect outcome.exit_code == 2
     expect outcome.stderr.contains("has to be from 1s to 5m")
+  })
+}
+
+const warning = "! You have been silent for 25 minutes. Say look within 5 more to stay.\n"
+
+fn sleep_until(time: MonotonicTime) { _ = tasks.sleep(time - Clock.monotonic()) }
+
+test "a player who has waited almost half an hour gets to dance" with scenarios {
+  with_server(() => {
+    start = Clock.monotonic()
+    _ = send("a mop", "join a mop\nready\n")
+    sleep_until(start + 29m + 50s)
+    while_waiting = receive("a mop")
+    others = ["a broom", "b broom", "b mop"]
+    for player in others { _ = send(player, "join {player}\nready\n") }
+    expect receive("a mop").contains("The music starts for A and B. The brooms lead.")
+
+    sleep_until(start + 30m + 10s)
+    for broom in ["a broom", "b broom"] { expect not send(broom, "hold\n").contains("has left") }
+    expect receive("a mop").contains("> After hold, follow with a step")
+    expect send("a mop", "e\n") == "You choose e.\n"
+    for player in others { expect not receive(player).contains("has left") }
+    expect while_waiting == warning
   })
 }
 

@@ -243,6 +243,7 @@ test "the server won't start with a beat of under a second or over five minutes"
 }
 
 const warning = "! You have been silent for 25 minutes. Say look within 5 more to stay.\n"
+const dismissal = "! You have been silent for too long. Good night.\n"
 
 fn sleep_until(time: MonotonicTime) { _ = tasks.sleep(time - Clock.monotonic()) }
 
@@ -274,6 +275,80 @@ test "half an hour of silence costs a player their connection and their seat" wi
     wait(2m)
     expect receive("ann") == "! You have been silent for too long. Good night.\n"
     expect send("bob", "join\n").contains("You are A's broom in ballroom.\n")
+  })
+}
+
+// Listens until something arrives, or for this long.
+fn next_heard(player: Str, patience: Duration) -> Text {
+  write_bytes(player, "", patience).bytes().utf8_lossy()
+}
+
+// One player, who times their own silence by what they send and see.
+type Patron { name: Text, silent_since: MonotonicTime, is_warned: Bool = false }
+
+fn Patron.restart(edit self) {
+  @silent_since = Clock.monotonic()
+  @is_warned = false
+}
+
+// Returns false if the player was disconnected before `end`.
+fn Patron.stays_until(edit self, end: MonotonicTime) -> Bool {
+  while Clock.monotonic() < end {
+    heard = next_heard(@name, end - Clock.monotonic())
+    silence = Clock.monotonic() - @silent_since
+    if heard.contains(warning) {
+      expect silence > 25m - 1s and silence < 25m + 1s
+      expect heard.count(warning) == 1 and not @is_warned
+      @is_warned = true
+    }
+
+    expect silence < (if @is_warned { 30m } else { 25m }) + 1s
+    if heard.contains("The music starts") and heard.contains("Bar 1 of 12") { @restart() }
+    if heard.contains(dismissal) {
+      expect silence > 30m - 1s and @is_warned
+      return false
+    }
+  }
+
+  true
+}
+
+table Remark | text: Str {
+  blank      | "\n"
+  typo       | "lok\n"
+  look       | "look\n"
+  ready      | "ready\n"
+  step       | "hold\n"
+  leave      | "leave\n"
+  join       | "join\n"
+  half_line  | " "
+}
+
+// Players speak on ticks of 70 seconds, so that no line crosses with a warning or a goodbye.
+type Ticks = Int where 1 <= it <= 27
+type Remarks = List<(Ticks, Remark)> where it.size <= 3
+
+// The player comes, gets ready, makes each remark after its pause, and then stays silent.
+fn attend(name: Str, arrival: Ticks, remarks: Remarks) {
+  var time = Clock.monotonic() + 70s * arrival
+  sleep_until(time)
+  var patron = Patron { name, silent_since: time }
+  _ = write_bytes(name, "join\nready\n", 0s)
+  for (pause, remark) in remarks {
+    time += 70s * pause
+    if not patron.stays_until(time) { return }
+    if remark is not :half_line { patron.restart() }
+    _ = write_bytes(name, remark.text, 0s)
+  }
+
+  expect not patron.stays_until(time + 61m)  // One dance may restart their last silence.
+}
+
+test "whatever players do, each is warned after 25 minutes of silence, and dropped after 30" (
+  plans: [(Ticks, Remarks); 7],
+) with scenarios {
+  with_server(() => {
+    _ = tasks.map_index(plans.size, at => attend("player-{at}", plans[at].0, plans[at].1))
   })
 }
 

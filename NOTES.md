@@ -15,9 +15,6 @@
 - **Are diagonal squares neighbors?** Taken as no. Partners always share a side.
 - **Must each seat be a different person?** The server can't tell if one person holds two connections,
   and so sees both kinds of dirt. Preventing that would take accounts or invitations.
-- **Does waiting count as silence?** Taken as yes. So a player who has waited 30 minutes since saying
-  `ready` is disconnected, even if their dance has just begun and they haven't had a turn. The
-  alternative is to stop that clock for a player who is ready, and let them hold a seat for ever.
 - **Should comings and goings be limited?** Taken as no. A stranger can fill the screens of players who
   are waiting, though not of dancers, by joining and leaving. The remedy is another room.
 
@@ -31,6 +28,9 @@
 6. We score for just the squares that we cleaned and the figures that we really danced.
 7. A dancer who goes quiet or hangs up can't stop the music for the rest of us.
 8. However much news other players cause, it doesn't cost me my connection while I keep reading.
+9. I'm never disconnected for silence without five minutes' warning, or within 30 minutes of the start
+   of my dance.
+10. A player who stays silent can't keep a seat for ever.
 
 ## Other rules that a player would notice
 - The floor is 8 by 8, with 20 dusty squares and 14 spills. They're dealt apart, so a square may have
@@ -47,7 +47,12 @@
   them, and their couple stays on the floor and is scored. If all dancers leave, there's no score.
 - Someone who sits out hears the steps and the scores, but sees no dirt. Dancers aren't told when
   onlookers come and go.
-- A connection is closed after 30 minutes of silence, a line of over 256 bytes, or a minute in which
-  it reads none of the output that's waiting. A mistyped line is only refused.
-- Someone who falls 64 KiB behind misses the older half of it, and is told so.
+- Waiting counts as silence. It runs from the latest of when a player connected, their last whole line
+  (even a blank or mistyped one), and the start of a dance that they're in. Nothing else restarts it.
+- After 25 minutes of each silence the player alone is warned, once, seated or not. Five minutes after
+  that warning they're disconnected, and their seat is given up.
+- A connection is also closed after a line of over 256 bytes, or a minute in which it reads none of the
+  output that's waiting. A mistyped line is only refused.
+- Someone who falls 64 KiB behind misses the older half of it, and is told so. They never miss a
+  warning of silence.
 - The hall admits up to about 1,600 guests for each GiB of memory, and tells the next that it's full.

@@ -8,13 +8,16 @@ import ./help
 import ./outbox { Outbox }
 import ./room { Cue, GuestId, Mail, Refusal, Room }
 import ./seats { Seat, Wish }
+import ./silence { Silence }
 
 const output_added = tasks.Notify.new()
+const silence_warning = "! You have been silent for 25 minutes. Say look within 5 more to stay.\n"
+const dismissal = "! You have been silent for too long. Good night.\n"
 
 pub shared port Shared = SharedState<Hall>
 
 data Place { room: Text, seat: Seat }
-data Guest { outbox: Outbox = Outbox.new(), place: Place? = none }
+data Guest { silence: Silence, outbox: Outbox = Outbox.new(), place: Place? = none }
 
 // A room lasts only while someone is in it, so the listener's limit on connections bounds both
 // tables.
@@ -34,21 +37,29 @@ pub fn new(beat_time: Duration) -> SharedState<Hall> {
   shared_state.new(Hall { beat_time }, Hall.visit_tables)
 }
 
-// Wakes a guest's task when there's something in its outbox.
+// Wakes a guest's task when there's something in its outbox, or its silence is due.
 pub fn doorbell(guest: GuestId) -> tasks.Notify { output_added.derive(Int(guest)) }
 
 pub fn Hall.arrive(edit self) -> GuestId {
   @arrivals += 1
   guest = GuestId(@arrivals)
-  @guests.put(guest, Guest {})
+  @guests.put(guest, Guest { silence: Silence.new(Clock.monotonic()) })
   guest
 }
 
 pub fn Hall.depart(edit self, edit tx: Tx, guest: GuestId) {
+  @unseat(edit tx, guest)
+  @guests.remove(guest)
+}
+
+fn Hall.unseat(edit self, edit tx: Tx, guest: GuestId) {
   var mail = Mail.new()
   if @guests.at(guest).place is some(place) { @leave(edit mail, guest, place) }
   @deliver(edit tx, mail)
-  @guests.remove(guest)
+}
+
+pub fn Hall.restart_silence(edit self, guest: GuestId) {
+  @guests.at_to_edit(guest).silence = Silence.new(Clock.monotonic())
 }
 
 pub fn Hall.run(edit self, edit tx: Tx, guest: GuestId, command: Command) fails Refusal {
@@ -123,13 +134,21 @@ fn Hall.advance(edit self, edit mail: Mail, room: Str) {
 
   seeds = Seeds { dust: new_seed(), spills: new_seed() }
   cue = Cue { now: Clock.monotonic(), beat_time: @beat_time, seeds }
+  were_dancing = @rooms.at(room).dancing_guests()
   @rooms.at_to_edit(room).advance(edit mail, cue)
+  for guest in @rooms.at(room).dancing_guests() {
+    if not were_dancing.has(guest) { @restart_silence(guest) }
+  }
 }
 
 fn new_seed() -> u64 { u64(Random.below(Int.max_value())) }
 
 pub fn Hall.due_rooms(self, now: MonotonicTime) -> List<Text> {
   @rooms.keys_where((_, room) => room.is_due(now))
+}
+
+pub fn Hall.due_guests(self, now: MonotonicTime) -> List<GuestId> {
+  @guests.keys_where((_, guest) => guest.silence.is_due(now))
 }
 
 pub fn Hall.hurry(edit self, edit tx: Tx, room: Str) {
@@ -159,8 +178,29 @@ pub fn Hall.tell(edit self, edit tx: Tx, guest: GuestId, text: Str) {
   tx.wake_all(doorbell(guest))
 }
 
-pub fn Hall.has_output(self, guest: GuestId) -> Bool { @guests.at(guest).outbox.text != "" }
+pub fn Hall.has_output(self, guest: GuestId) -> Bool {
+  @guests.at(guest).outbox.text != "" or @guests.at(guest).silence.is_due(Clock.monotonic())
+}
 
-pub fn Hall.take_outbox(edit self, guest: GuestId) -> Outbox {
+// A warning is added only as the outbox is taken, or a flood of news could push it out.
+pub fn Hall.take_outbox(edit self, edit tx: Tx, guest: GuestId) -> Outbox {
+  claim Silence.judge.calls.size == 1
+  claim before Silence.judge(judged, now) {
+    (old @guests).get(guest)?.silence == judged and Clock.monotonic returned now
+  }
+
+  claim if Silence.judge returned :warn { result.is_last or result.text.ends_with(silence_warning) }
+  claim if Silence.judge returned :dismiss { result.is_last }
+  claim before Outbox.close { Silence.judge returned :dismiss }
+
+  match @guests.at_to_edit(guest).silence.judge(Clock.monotonic()) {
+    :let_be => {}
+    :warn => @guests.at_to_edit(guest).outbox.add(silence_warning)
+    :dismiss => {
+      @unseat(edit tx, guest)  // No dance may start for them while the goodbye is on its way.
+      @guests.at_to_edit(guest).outbox.close(dismissal)
+    }
+  }
+
   replace(edit @guests.at_to_edit(guest).outbox, Outbox.new())
 }

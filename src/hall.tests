@@ -16,7 +16,7 @@ test "a guest who falls behind keeps their connection, and the newest news" {
   lines = List.filled_by(100, at => "{at.zero_pad(1023)}\n")
   for line in lines { hall.tell(edit tx, guest, line) }
 
-  outbox = hall.take_outbox(guest)
+  outbox = hall.take_outbox(edit tx, guest)
   expect not outbox.is_last
   expect outbox.text == "! You fell behind, and missed some news.\n" + lines[65..].join("")
 }
@@ -29,9 +29,20 @@ test "an abandoned dance is never due again, and its room goes with the last gue
   hall.abandon_dance(edit tx, "attic")
   expect hall.due_rooms(MonotonicTime.distant_future()) == []
   for guest in guests {
-    expect hall.take_outbox(guest).text.contains("a fault, and the music stops.")
+    expect hall.take_outbox(edit tx, guest).text.contains("a fault, and the music stops.")
     hall.depart(edit tx, guest)
   }
 
   expect hall.rooms.is_empty() and hall.guests.is_empty()
+}
+
+test "a silent guest's seat is given up at once, however long the goodbye takes to send" {
+  var hall = Hall { beat_time: 30s }, tx = Tx.for_test()
+  guest = hall.arrive()
+  hall.run(edit tx, guest, :join("attic", Wish {}))
+  for (pause, is_dismissed) in [(25m, false), (5m, true)] {
+    _ = tasks.sleep(pause)
+    expect hall.take_outbox(edit tx, guest).is_last == is_dismissed
+    expect hall.rooms.is_empty() == is_dismissed
+  }
 }

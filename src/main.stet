@@ -10,6 +10,7 @@ import ./metronome
 import ./outbox { Outbox }
 import ./room { Room }
 import ./scores
+import ./silence { Silence }
 import ./square { Square }
 import ./talk
 
@@ -25,10 +26,11 @@ claim never uses Dance.play_beat except [Room.advance]
 claim never uses Dance.choose except [Room.choose]
 claim never uses Room.advance except [Hall.advance]
 
-// The hall hangs up only on a command to quit.
-claim never uses Outbox.close except [Hall.run]
+// The hall hangs up only on a command to quit, or after a long silence.
+claim never uses Outbox.close except [Hall.run, Hall.take_outbox]
+claim never uses Silence.judge except [Hall.take_outbox]
 
-// The longest keeps a dancer's turns well within a connection's idle timeout.
+// The longest keeps a dancer's turns well within the silence that's allowed.
 type BeatTime = Duration where 1s <= it <= 5m, "has to be from 1s to 5m"
 
 data Options is cli.Cli {

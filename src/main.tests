@@ -1,4 +1,5 @@
 // These tests run the real main on a simulated network and clock.
+import net
 import random
 import tasks
 import server/scenarios {
@@ -214,8 +215,7 @@ test "a stranger who comes and goes can't cost a waiting player their seat" with
   with_server(() => {
     _ = send("ann", "join\nready\n")
 
-    // Ann's link is too slow for any of this to reach her yet. It's about 200 KB of news.
-    for _ in 0..10 { _ = send("heckler", "join\nleave\n".repeat(500)) }
+    heckle()  // Ann's link is too slow for any of this to reach her yet.
     expect receive("ann").ends_with("A's mop has arrived.\nA's mop has left.\n")
     expect send("ann", "look\n").starts_with("Here: A's broom (ready).\n")
   })
@@ -270,10 +270,10 @@ test "half an hour of silence costs a player their connection and their seat" wi
   with_server(() => {
     _ = send("ann", "join\n")
     wait(29m)
-    expect receive("ann") == ""
+    expect receive("ann") == warning
 
     wait(2m)
-    expect receive("ann") == "! You have been silent for too long. Good night.\n"
+    expect receive("ann") == dismissal
     expect send("bob", "join\n").contains("You are A's broom in ballroom.\n")
   })
 }
@@ -281,6 +281,142 @@ test "half an hour of silence costs a player their connection and their seat" wi
 // Listens until something arrives, or for this long.
 fn next_heard(player: Str, patience: Duration) -> Text {
   write_bytes(player, "", patience).bytes().utf8_lossy()
+}
+
+// Returns all that arrives from now until `time`.
+fn heard_until(player: Str, time: MonotonicTime) -> Text {
+  write_bytes_until(player, "", time - Clock.monotonic(), _ => false).bytes().utf8_lossy()
+}
+
+// The player's next notice is this one, and comes within a second of `time`.
+fn expect_notice(player: Str, notice: Str, time: MonotonicTime) {
+  expect not heard_until(player, time - 1s).contains("silent")
+  expect heard_until(player, time + 1s).count(notice) == 1
+}
+
+test "a blank line ends a silence, and the next one gets its own warning" with scenarios {
+  with_server(() => {
+    start = Clock.monotonic()
+    expect send("ann", "join\n").contains("You are A's broom")
+    expect heard_until("ann", start + 25m - 1s) == ""
+    expect heard_until("ann", start + 25m + 1s) == warning
+
+    sleep_until(start + 29m)
+    expect send("ann", "\n") == ""
+    expect_notice("ann", warning, start + 54m)
+    expect_notice("ann", dismissal, start + 59m)
+    expect send("bob", "join\n").contains("You are A's broom")
+  })
+}
+
+test "someone who never finishes a line is timed from when they connected" with scenarios {
+  with_server(() => {
+    start = Clock.monotonic()
+    _ = receive("ann")
+    sleep_until(start + 10m)
+    expect send("ann", each("", "jo")) == ""
+    expect_notice("ann", warning, start + 25m)
+    expect heard_until("ann", start + 30m - 1s) == ""
+
+    reply = write_bytes("ann", "", 2s)
+    expect reply.bytes() == dismissal and reply.is_closed()
+  })
+}
+
+fn with_beat(beat_time: Str, scenario: fn()) {
+  scenarios.run(main, settings: ["--listen", "127.0.0.1:8090", "--beat", beat_time], scenario)
+}
+
+// Plays each turn at once. Returns all that was heard.
+fn hold_to_the_end(player: Str) -> Text {
+  var heard = ""
+  while not heard.contains("The music ends.") {
+    line = if heard.ends_with("swap hold\n") { "hold\n" } else { "" }
+    reply = write_bytes(player, line, 6m)
+    expect not reply.bytes().is_empty() and not reply.is_closed()
+    heard.add(reply.bytes().utf8_lossy())
+  }
+
+  heard
+}
+
+test "a silent dancer is timed from the start of the dance, which goes on without them"
+    with scenarios {
+  with_beat("5m", () => {
+    start = Clock.monotonic()
+    _ = send("a mop", "join a mop\nready\n")
+    sleep_until(start + 10m)
+    _ = tasks.map(four, player => {
+      if player == "a mop" {
+        expect_notice(player, warning, start + 35m)
+        expect_notice(player, dismissal, start + 40m)
+      } else {
+        _ = write_bytes(player, "join {player}\nready\n", 0s)
+        heard = hold_to_the_end(player)
+        expect heard.count("has left") == 1 and heard.contains("A's mop has left.\n")
+        expect heard.contains("A scores") and not heard.contains("silent")
+      }
+    })
+  })
+}
+
+test "a dance that a player sits out doesn't restart their silence, and a look does"
+    with scenarios {
+  with_beat("1m", () => {
+    start = Clock.monotonic()
+    _ = send("c mop", "join c mop\nready\n")
+    sleep_until(start + 9m + 30s)  // The last call takes the other 30 seconds.
+    _ = tasks.map(four, player => send(player, "join {player}\nready\n"))
+    expect_notice("c mop", warning, start + 25m)
+    if each("stay silent", "look") == "stay silent" {
+      expect_notice("c mop", dismissal, start + 30m)
+    } else {
+      // The dancers let every beat run out, so they too have to speak to stay to the end.
+      sleep_until(start + 26m)
+      for player in ["c mop"] + four[..] { expect not send(player, "look\n").contains("silent") }
+      heard = heard_until("c mop", start + 46m + 10s)
+      expect heard.contains("A and B share the win!") and not heard.contains("silent")
+    }
+  })
+}
+
+// About 200 KB of news for whoever is waiting in the ballroom.
+fn heckle() {
+  for _ in 0..10 { _ = send("heckler", "join\nleave\n".repeat(500)) }
+}
+
+test "a flood of news doesn't push out a slow reader's warning" with scenarios {
+  with_server(() => {
+    start = Clock.monotonic()
+    _ = send("ann", "join\nready\n")
+    sleep_until(start + 25m - 10s)
+    heckle()
+    sleep_until(start + 25m + 10s)
+    heckle()
+    heard = receive("ann")
+    expect heard.contains("! You fell behind") and heard.count(warning) == 1
+  })
+}
+
+test "a slow reader in a flood of news stays just if they answer the warning" with scenarios {
+  with_server(() => {
+    start = Clock.monotonic()
+    answer = each("look\n", "lo")
+    ann = net.connect("127.0.0.1", 8090)  // A named connection can't write without reading.
+    ann.add("join\nready\n")
+    sleep_until(start + 30m - 10s)
+    heckle()
+    ann.add(answer)
+
+    // The server is held up in a write until her time has passed, and always has more to send.
+    for _ in 0..6 {
+      _ = tasks.sleep(20s)
+      _ = ann.next()
+      heckle()
+    }
+
+    expect send("bob", "join\n").contains("You are A's mop") == (answer == "look\n")
+  })
 }
 
 // One player, who times their own silence by what they send and see.

@@ -1,4 +1,5 @@
-// Keeps the music going in rooms where somebody has gone quiet.
+// Keeps the music going in rooms where somebody has gone quiet, and wakes the task of each guest
+// whose silence is due.
 import shared_state
 import tasks
 import ./hall { Shared }
@@ -9,6 +10,9 @@ pub fn run() {
   while tasks.sleep(tick) is :woke {
     now = Clock.monotonic()
     for room in shared_state.read(Shared, state => state.due_rooms(now)) { hurry(room) }
+    for guest in shared_state.read(Shared, state => state.due_guests(now)) {
+      hall.doorbell(guest).wake_all()
+    }
   }
 }
 

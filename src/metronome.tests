@@ -23,7 +23,7 @@ fn seat_and_ready(name: Str) -> GuestId {
 }
 
 fn heard_by(guest: GuestId) -> Text {
-  shared_state.change(Shared, (state, _) => state.take_outbox(guest)).text
+  shared_state.change(Shared, (state, tx) => state.take_outbox(edit tx, guest)).text
 }
 
 test "a panic in a late beat stops only that room's dance"

@@ -112,6 +112,14 @@ fn Room.is_dancing(self, seat: Seat) -> Bool {
 // The seats in the dance whose players are still here.
 fn Room.dancers(self) -> List<Seat> { @members.keys().filter(seat => @is_dancing(seat)) }
 
+pub fn Room.dancing_guests(self) -> List<GuestId> {
+  claim every guest: GuestId {
+    result.has(guest) == (@seat_of(guest) is some(seat) and @is_dancing(seat))
+  }
+
+  @dancers().map(seat => @members[seat].guest)
+}
+
 pub fn Room.mark_ready(edit self, edit mail: Mail, seat: Seat) {
   if @is_dancing(seat) { fail Refusal.already_dancing }
   edit member = @members.get(seat) else panic("the seat is empty")

@@ -12,7 +12,7 @@ import ./room { GuestId }
 const max_line_size = 256
 
 pub const options: listener.Options = listener.Options {
-  idle_timeout: 30m,
+  idle_timeout: forever,  // The hall times each silence.
   shutdown_timeout: 4s,
   files_per_connection: 0,
   // A guest who stops reading takes about 250 KB: a full outbox, one more that's being sent, and
@@ -32,7 +32,7 @@ pub fn handle_connection(edit connection: listener.Connection) {
   visit = Visit { guest: shared_state.change(Shared, (state, _) => state.arrive()) }
   tell(visit.guest, help.welcome)
   loop {
-    outbox = shared_state.change(Shared, (state, _) => state.take_outbox(visit.guest))
+    outbox = shared_state.change(Shared, (state, tx) => state.take_outbox(edit tx, visit.guest))
     connection.send(outbox.text)
     if outbox.is_last { return }
 
@@ -50,6 +50,8 @@ pub fn handle_connection(edit connection: listener.Connection) {
 // A typo mustn't cost a player the dance, so a bad line doesn't close the connection. A browser's
 // request is still shut out: the listener knows its first line, or else that line is too long.
 fn handle_line(guest: GuestId, line: [u8]) {
+  // This is a change of its own, since a refusal would undo it.
+  shared_state.change(Shared, (state, _) => state.restart_silence(guest))
   if line.trim().is_empty() { return }
   command = commands.parse(line) else return tell(guest, "! I don't know that one. Say help.\n")
   shared_state.change(Shared, (state, tx) => state.run(edit tx, guest, command)) catch refusal {
@@ -65,8 +67,7 @@ pub fn send_goodbye(socket: net.Conn, reason: listener.EndReason) {
   match reason {
     :full => _ = Net.write(socket, "! The hall is full. Try again later.\n")
     :draining => _ = Net.write(socket, "! The hall is closing. Good night.\n")
-    :idle => _ = Net.write(socket, "! You have been silent for too long. Good night.\n")
     :too_long => _ = Net.write(socket, "! That line is too long. Good night.\n")
-    :stopped(_) | :closed | :aborted => {}
+    :idle | :stopped(_) | :closed | :aborted => {}
   }
 }

@@ -1,8 +1,10 @@
 // Fills the built server with as many guests as it admits, who then make it hold all that they can.
-// It mustn't run out of memory, and drop the one guest who reads.
+// It mustn't run out of memory, and drop the one guest who reads. Nor may it make room by dropping
+// a guest who has yet to speak.
 import exec
 import net
 import settings
+import tasks
 
 // Returns all that was heard, up to the wanted text or the end of the connection.
 fn read_until(client: net.Conn, wanted: Str) -> Text {
@@ -50,8 +52,16 @@ fn main() {
   reader = net.connect("127.0.0.1", port)
   reader.add("figures\n")
   _ = read_until(reader, "after that.")
+  shy = net.connect("127.0.0.1", port)
   crowd = fill_hall(port)
   if crowd.size < 60 { panic("the hall was full too soon") }
+
+  _ = tasks.sleep(6s)  // By default, a full listener allows 5 seconds for a first line.
+  if not fill_hall(port).is_empty() { panic("a full hall made room for another guest") }
+  shy.add("figures\n")
+  if not read_until(shy, "after that.").contains("after that.") {
+    panic("the server hung up on a guest who had yet to speak")
+  }
 
   // They never read the replies, which fill the buffers of their connections.
   for client in crowd { _ = Net.write_some(client, "help\n".repeat(24_000)) }

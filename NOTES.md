@@ -56,3 +56,4 @@
 - Someone who falls 64 KiB behind misses the older half of it, and is told so. They never miss a
   warning of silence.
 - The hall admits up to about 1,600 guests for each GiB of memory, and tells the next that it's full.
+  Nobody is dropped to make room, even if they have yet to speak.

@@ -12,7 +12,9 @@ import ./room { GuestId }
 const max_line_size = 256
 
 pub const options: listener.Options = listener.Options {
-  idle_timeout: forever,  // The hall times each silence.
+  // The listener mustn't drop a guest for silence, since it gives no warning. The hall does that.
+  idle_timeout: forever,
+  evict_when_full: :never,
   shutdown_timeout: 4s,
   files_per_connection: 0,
   // A guest who stops reading takes about 250 KB: a full outbox, one more that's being sent, and

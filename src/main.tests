@@ -5,7 +5,9 @@ import tasks
 import server/scenarios {
   checkpoint, close, run_command, send_sigterm, wait, write_bytes, write_bytes_until,
 }
+import ./help
 import ./referee { Referee }
+import ./repertoire { every_kind_of_line }
 import ./screens { dancers_in, marks_in }
 
 fn with_server(scenario: fn()) {
@@ -511,7 +513,7 @@ test "each dance has new dirt, and spills lie on dust only as often as by chance
 // Brooms lead, and partners always agree. Returns all that A's broom hears of the beat.
 fn dance_beat(beat: Int, steps: [Str]) -> Text {
   var heard = ""
-  for at, player in six {
+  for at, player in six[..2 * steps.size] {
     if beat % 3 == 2 or beat % 3 == at % 2 {
       reply = send(player, "{steps[at / 2]}\n")
       if at == 0 { heard.add(reply) }
@@ -577,11 +579,12 @@ fn Transcripts.say(edit self, player: Str, lines: Str) {
 }
 
 fn Transcripts.play_until(edit self, edit rng: random.Rng, players: [Str], news: Str, times: Int) {
+  asides = every_kind_of_line.filter(line => line is not "leave" | "quit") + ["hold"]
   for _ in 0..500 {
     if @heard[players[0]].count(news) >= times { return }
     step = moves[rng.below(moves.size)]
     for player in players {
-      line = ["look", "ready", "join", "hold", "oops"].get(rng.below(20)) else step
+      line = asides.get(rng.below(4 * asides.size)) else step
       @say(player, "{line}\n")
     }
   }
@@ -677,4 +680,84 @@ test "until the beat is over, nothing that the others are sent depends on a thir
   chooser = each("a broom", "a mop")
   secret = each("e", "s", "w", "cw", "ccw", "swap", "hold")
   expect third_beat(chooser, secret) == third_beat(chooser, "n")
+}
+
+// The players say `line` one after another, and then each listens once more.
+fn all_say(players: [Str], line: Str) -> Transcripts {
+  var all = Transcripts {}
+  for player in players { _ = receive(player) }
+  for player in players { all.say(player, "{line}\n") }
+  for player in players { all.say(player, "") }
+  all
+}
+
+// The couples glide toward the middle for some beats, and then everyone says `line`.
+fn replies_on_floor(take dealer: Dealer, beats: Int, line: Str) -> Transcripts {
+  var all = Transcripts {}
+  with Random = take dealer {
+    with_server(() => {
+      seat_and_ready(four)
+      _ = send("onlooker", "join\n")
+      for beat in 0..beats { _ = dance_beat(beat, ["e", "w"]) }
+      all = all_say(["stranger", "onlooker"] + four[..], line)
+    })
+  }
+
+  all
+}
+
+test "no command's reply depends on dirt that a player mustn't see" with scenarios {
+  (beats, line) = (each(0, 2, 4), each(every_kind_of_line))
+  original = replies_on_floor(Dealer { dust: 1, spills: 2 }, beats, line)
+  new_dust = replies_on_floor(Dealer { dust: 3, spills: 2 }, beats, line)
+  new_spills = replies_on_floor(Dealer { dust: 1, spills: 4 }, beats, line)
+  for player, heard in original.heard {
+    sees_dust = heard != new_dust.heard[player]
+    sees_spills = heard != new_spills.heard[player]
+    has_picture = not marks_in(heard).is_empty()
+    expect sees_dust == (has_picture and player.ends_with("broom"))
+    expect sees_spills == (has_picture and player.ends_with("mop"))
+  }
+}
+
+// All hold until `beat`, when `chooser` picks `secret`. Then everyone says `line`, but for one of
+// B, who keeps the beat from ending.
+fn replies_to_choice(beat: Int, chooser: Str, secret: Str, line: Str) -> Transcripts {
+  var all = Transcripts {}
+  with Random = Dealer { dust: 1, spills: 2 } {
+    with_server(() => {
+      seat_and_ready(four)
+      _ = send("onlooker", "join\n")
+      for earlier in 0..beat { _ = dance_beat(earlier, ["hold", "hold"]) }
+      expect send(chooser, "{secret}\n").ends_with("You choose {secret}.\n")
+
+      dawdler = if beat == 0 { "b broom" } else { "b mop" }
+      others = four.filter(player => player != chooser and player != dawdler)
+      all = all_say(["stranger", "onlooker"] + others + [chooser], line)
+      all.say(dawdler, "")
+      all.heard.swap_remove(chooser)  // It's no secret from them.
+    })
+  }
+
+  all
+}
+
+test "no command's reply depends on someone else's unplayed step" with scenarios {
+  (beat, chooser) = each((0, "a broom"), (1, "a mop"), (2, "a broom"), (2, "a mop"))
+  line = each("", "n\n") + each(every_kind_of_line)  // They speak before or after choosing.
+  expect replies_to_choice(beat, chooser, "cw", line) == replies_to_choice(beat, chooser, "n", line)
+}
+
+test "figures and then help read the same, whatever the dirt and the partner's third step"
+    with scenarios {
+  lines = "figures\nhelp"
+  wanted = help.figure_list() + help.rules()
+  for (dust, spills) in [(1, 2), (3, 2), (1, 4)] {
+    heard = replies_on_floor(Dealer { dust: u32(dust), spills: u32(spills) }, 0, lines).heard
+    expect heard["a mop"] == wanted and heard["a broom"] == wanted
+  }
+
+  for secret in ["cw", "n"] {
+    expect replies_to_choice(2, "a broom", secret, lines).heard["a mop"] == wanted
+  }
 }

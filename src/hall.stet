@@ -68,9 +68,14 @@ pub fn Hall.run(edit self, edit tx: Tx, guest: GuestId, command: Command) fails 
     command == :step(step) and (old @guests).get(guest)?.place?.seat == seat
   }
 
-  claim before Outbox.close { command is :quit }
+  claim before Outbox.close(_, last_words) { command is :quit and last_words == "Good night.\n" }
+
+  // What's repeated back to a guest is only what they said.
+  claim before acknowledge(_, to, said) { to == guest and said == command }
+  claim before Room.new(name) { command is :join(asked_for, _) and name == asked_for }
 
   var mail = Mail.new()
+  acknowledge(edit mail, guest, command)
   match command {
     :join(name, wish) => @join(edit mail, guest, name, wish)
     :ready => {
@@ -81,20 +86,26 @@ pub fn Hall.run(edit self, edit tx: Tx, guest: GuestId, command: Command) fails 
     :step(step) => {
       place = @place_of(guest)
       @rooms.at_to_edit(place.room).choose(place.seat, step)
-      mail.send(guest, "You choose {step.name}.\n")
       @advance(edit mail, place.room)
     }
     :look => @look(edit mail, guest)
-    :figures => mail.send(guest, help.figure_list())
-    :help => mail.send(guest, help.rules())
-    :leave => {
-      @leave(edit mail, guest, @place_of(guest))
-      mail.send(guest, "You have left the room.\n")
-    }
+    :figures | :help => {}
+    :leave => @leave(edit mail, guest, @place_of(guest))
     :quit => @guests.at_to_edit(guest).outbox.close("Good night.\n")
   }
 
   @deliver(edit tx, mail)
+}
+
+// The part of a reply that doesn't come from a room. It's given no room, so it can't tell a secret.
+fn acknowledge(edit mail: Mail, guest: GuestId, command: Command) uses nothing {
+  match command {
+    :step(step) => mail.send(guest, "You choose {step.name}.\n")
+    :figures => mail.send(guest, help.figure_list())
+    :help => mail.send(guest, help.rules())
+    :leave => mail.send(guest, "You have left the room.\n")
+    :join(_, _) | :ready | :look | :quit => {}
+  }
 }
 
 fn Hall.place_of(self, guest: GuestId) -> Place {
@@ -102,8 +113,10 @@ fn Hall.place_of(self, guest: GuestId) -> Place {
 }
 
 fn Hall.look(self, edit mail: Mail, guest: GuestId) {
-  // Only the asker's own view is drawn.
-  claim before Room.show(_, _, seat, _) { @guests.get(guest)?.place?.seat == seat }
+  // Only the asker's own view is drawn, and nothing is added to it.
+  claim before Room.show(_, _, seat, preface) {
+    @guests.get(guest)?.place?.seat == seat and preface == ""
+  }
 
   place = @place_of(guest)
   @rooms.at(place.room).show(edit mail, place.seat)
@@ -158,6 +171,8 @@ pub fn Hall.hurry(edit self, edit tx: Tx, room: Str) {
 }
 
 pub fn Hall.abandon_dance(edit self, edit tx: Tx, name: Str) {
+  claim before Room.abandon_dance(_, _, why) { why == "The server has had a fault" }
+
   var mail = Mail.new()
   edit room = @rooms.get_to_edit(name) else return
   room.abandon_dance(edit mail, "The server has had a fault")
@@ -174,6 +189,8 @@ fn Hall.deliver(edit self, edit tx: Tx, mail: Mail) {
 }
 
 pub fn Hall.tell(edit self, edit tx: Tx, guest: GuestId, text: Str) {
+  claim before Outbox.add(_, added) { added == text }
+
   @guests.at_to_edit(guest).outbox.add(text)
   tx.wake_all(doorbell(guest))
 }
@@ -189,9 +206,12 @@ pub fn Hall.take_outbox(edit self, edit tx: Tx, guest: GuestId) -> Outbox {
     (old @guests).get(guest)?.silence == judged and Clock.monotonic returned now
   }
 
+  claim if Silence.judge returned :let_be { (old @guests).get(guest)?.outbox == result }
   claim if Silence.judge returned :warn { result.is_last or result.text.ends_with(silence_warning) }
   claim if Silence.judge returned :dismiss { result.is_last }
-  claim before Outbox.close { Silence.judge returned :dismiss }
+  claim before Outbox.close(_, last_words) {
+    Silence.judge returned :dismiss and last_words == dismissal
+  }
 
   match @guests.at_to_edit(guest).silence.judge(Clock.monotonic()) {
     :let_be => {}

@@ -8,7 +8,7 @@ import ./dance { Dance }
 import ./hall { Hall, Shared }
 import ./metronome
 import ./outbox { Outbox }
-import ./room { Room }
+import ./room { Mail, Room }
 import ./scores
 import ./silence { Silence }
 import ./square { Square }
@@ -25,6 +25,22 @@ claim never uses Room.show except [Hall.look, Room.join, Room.advance, Room.aban
 claim never uses Dance.play_beat except [Room.advance]
 claim never uses Dance.choose except [Room.choose]
 claim never uses Room.advance except [Hall.advance]
+
+// Mail is written only by those calls, and by one that can't see a room. So what a new accessor
+// reads can't be added to the reply to any command, including one that's added later.
+claim never uses Mail.send except [
+  hall.acknowledge,
+  Room.join,
+  Room.leave,
+  Room.mark_ready,
+  Room.show,
+  Room.advance,
+  Room.abandon_dance,
+]
+
+claim never uses Room.abandon_dance except [Room.advance, Hall.abandon_dance]
+claim never uses Hall.tell except [Hall.deliver, talk.tell]
+claim never uses Outbox.add except [Hall.tell, Hall.take_outbox]
 
 // The hall hangs up only on a command to quit, or after a long silence.
 claim never uses Outbox.close except [Hall.run, Hall.take_outbox]

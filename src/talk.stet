@@ -5,11 +5,12 @@ import shared_state
 import tasks
 import server/listener
 import ./commands
-import ./hall { Shared }
+import ./hall { Hall, Shared }
 import ./help
-import ./room { GuestId }
+import ./room { GuestId, Refusal }
 
 const max_line_size = 256
+const not_understood = "! I don't know that one. Say help.\n"
 
 pub const options: listener.Options = listener.Options {
   // The listener mustn't drop a guest for silence, since it gives no warning. The hall does that.
@@ -31,6 +32,17 @@ fn depart(guest: GuestId) {
 }
 
 pub fn handle_connection(edit connection: listener.Connection) {
+  // This task adds only fixed words to what the hall says, so they can't spell out a secret.
+  claim before tell(_, text) {
+    text == help.welcome
+      or text == not_understood
+      or any refusal: Refusal { text == "! {refusal.message}\n" }
+  }
+
+  claim before listener.Connection.send(_, sent) {
+    any Hall.take_outbox returned outbox { sent == outbox.text.bytes }
+  }
+
   visit = Visit { guest: shared_state.change(Shared, (state, _) => state.arrive()) }
   tell(visit.guest, help.welcome)
   loop {
@@ -55,7 +67,7 @@ fn handle_line(guest: GuestId, line: [u8]) {
   // This is a change of its own, since a refusal would undo it.
   shared_state.change(Shared, (state, _) => state.restart_silence(guest))
   if line.trim().is_empty() { return }
-  command = commands.parse(line) else return tell(guest, "! I don't know that one. Say help.\n")
+  command = commands.parse(line) else return tell(guest, not_understood)
   shared_state.change(Shared, (state, tx) => state.run(edit tx, guest, command)) catch refusal {
     tell(guest, "! {refusal.message}\n")
   }

@@ -486,7 +486,10 @@ test "whatever players do, each is warned after 25 minutes of silence, and dropp
   plans: [(Ticks, Remarks); 7],
 ) with scenarios {
   with_server(() => {
-    _ = tasks.map_index(plans.size, at => attend("player-{at}", plans[at].0, plans[at].1))
+    _ = tasks.map_index(plans.size, at => {
+      _ = tasks.sleep(70s * at)  // So even the simplest plans leave someone waiting for a dance.
+      attend("player-{at}", plans[at].0, plans[at].1)
+    })
   })
 }
 

@@ -43,6 +43,8 @@ pub fn handle_connection(edit connection: listener.Connection) {
     any Hall.take_outbox returned outbox { sent == outbox.text.bytes }
   }
 
+  claim never uses network except [listener.Connection.send, listener.Connection.read_line_or]
+
   visit = Visit { guest: shared_state.change(Shared, (state, _) => state.arrive()) }
   tell(visit.guest, help.welcome)
   loop {

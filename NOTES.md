@@ -1,22 +1,10 @@
 # Notes
 
 ## Open questions about the spec
-- **Does a dusty square need the mop too?** Taken as yes: it's clean once it has been swept and then
-  mopped. Mud is for good, since a muddy square can no longer be swept before it's mopped.
-- **What is an "unswept" square?** Taken as one that still has dust on it. A spill with no dust
-  under it can be mopped without a sweep.
-- **Who sees mud, and the score?** Either would tell a mop where dust was. So only brooms see mud,
-  and the marks for the floor come at the end, as totals. A dancer can still work out some of the other
-  dirt from them: a mop that touched one square and is told "1 muddied" knows that it was dusty. Taken
-  as allowed, since that floor is out of play. Naming only the winner would give away less.
-- **What if partners choose different third steps?** They stumble, and stay where they were. Once
-  the beat is over, the room is told what each chose. Only the step is secret: a dancer can tell that
-  the others have chosen, since the beat is played as soon as all have.
-- **Are diagonal squares neighbors?** Taken as no. Partners always share a side.
-- **Must each seat be a different person?** The server can't tell if one person holds two connections,
-  and so sees both kinds of dirt. Preventing that would take accounts or invitations.
-- **Should comings and goings be limited?** Taken as no. A stranger can fill the screens of players who
-  are waiting, though not of dancers, by joining and leaving. The remedy is another room.
+- **Are dancers who let every beat run out silent?** Taken as yes. If none of them sends a line in a
+  dance of over 30 minutes, they're all disconnected, and an onlooker hears no scores.
+- **May a full hall drop someone who has yet to speak?** Taken as no, since they'd have had no warning.
+  So connections that never speak can keep the hall full for 30 minutes.
 
 ## Rules that must always hold
 1. My partner and I finish every beat on neighboring squares, or we both stay where we were.
@@ -31,8 +19,27 @@
 9. I'm never disconnected for silence without five minutes' warning, or within 30 minutes of the start
    of my dance.
 10. A player who stays silent can't keep a seat for ever.
+11. No command shows me my partner's kind of dirt, or anyone else's step before its beat is over.
 
 ## Other rules that a player would notice
+
+### Settled by the owner
+- A dusty square needs the mop too: it's clean once it has been swept and then mopped. Mud is for good.
+- An "unswept" square is one that still has dust on it. A spill with no dust under it needs no sweep.
+- Only brooms see mud, and the marks for the floor come at the end, as totals. A dancer may work out
+  some of the other dirt from them, since that floor is out of play.
+- Partners who choose different third steps stumble, and stay where they were. Once the beat is over,
+  the room is told what each chose. Only the step is secret, and not that someone has chosen.
+- Diagonal squares aren't neighbors. Partners always share a side.
+- One person may hold two connections, and so see both kinds of dirt. The server can't tell.
+- Comings and goings aren't limited. A stranger can fill the screens of players who are waiting, though
+  not of dancers. The remedy is another room.
+- Waiting counts as silence. It runs from the latest of when a player connected, their last whole line
+  (even a blank or mistyped one), and the start of a dance that they're in. Nothing else restarts it.
+- After 25 minutes of each silence the player alone is warned, once, seated or not. Five minutes after
+  that warning they're disconnected, and their seat is given up.
+
+### The rest
 - The floor is 8 by 8, with 20 dusty squares and 14 spills. They're dealt apart, so a square may have
   both, and none is under a couple at the start.
 - Brooms lead a room's first dance, and the lead changes hands with each dance.
@@ -47,13 +54,8 @@
   them, and their couple stays on the floor and is scored. If all dancers leave, there's no score.
 - Someone who sits out hears the steps and the scores, but sees no dirt. Dancers aren't told when
   onlookers come and go.
-- Waiting counts as silence. It runs from the latest of when a player connected, their last whole line
-  (even a blank or mistyped one), and the start of a dance that they're in. Nothing else restarts it.
-- After 25 minutes of each silence the player alone is warned, once, seated or not. Five minutes after
-  that warning they're disconnected, and their seat is given up.
 - A connection is also closed after a line of over 256 bytes, or a minute in which it reads none of the
   output that's waiting. A mistyped line is only refused.
 - Someone who falls 64 KiB behind misses the older half of it, and is told so. They never miss a
   warning of silence.
 - The hall admits up to about 1,600 guests for each GiB of memory, and tells the next that it's full.
-  Nobody is dropped to make room, even if they have yet to speak.

@@ -3,7 +3,8 @@
 // that panics gives none. The server runs none of this.
 part of room
 
-// Everything that the hall does to a room. Add a case for each new public method.
+// Everything that the hall does to a room. Add a case for each new public method that changes a
+// room or sends mail.
 pub type Act =
   | join(GuestId, Wish)
   | leave(Seat)

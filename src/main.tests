@@ -280,11 +280,6 @@ test "half an hour of silence costs a player their connection and their seat" wi
   })
 }
 
-// Listens until something arrives, or for this long.
-fn next_heard(player: Str, patience: Duration) -> Text {
-  write_bytes(player, "", patience).bytes().utf8_lossy()
-}
-
 // Returns all that arrives from now until `time`.
 fn heard_until(player: Str, time: MonotonicTime) -> Text {
   write_bytes_until(player, "", time - Clock.monotonic(), _ => false).bytes().utf8_lossy()
@@ -429,23 +424,28 @@ fn Patron.restart(edit self) {
   @is_warned = false
 }
 
-// Returns false if the player was disconnected before `end`.
+// Sends `text`, and checks whatever arrives next. Returns false if that's the goodbye.
+fn Patron.say(edit self, text: Str, patience: Duration = 0s) -> Bool {
+  if text.ends_with("\n") { @restart() }
+  heard = write_bytes(@name, text, patience).bytes()
+  silence = Clock.monotonic() - @silent_since
+  if heard.contains(warning) {
+    expect silence > 25m - 1s and silence < 25m + 1s
+    expect heard.utf8_lossy().count(warning) == 1 and not @is_warned
+    @is_warned = true
+  }
+
+  expect silence < (if @is_warned { 30m } else { 25m }) + 1s
+  if heard.contains("The music starts") and heard.contains("Bar 1 of 12") { @restart() }
+  if not heard.contains(dismissal) { return true }
+
+  expect silence > 30m - 1s and @is_warned
+  false
+}
+
 fn Patron.stays_until(edit self, end: MonotonicTime) -> Bool {
   while Clock.monotonic() < end {
-    heard = next_heard(@name, end - Clock.monotonic())
-    silence = Clock.monotonic() - @silent_since
-    if heard.contains(warning) {
-      expect silence > 25m - 1s and silence < 25m + 1s
-      expect heard.count(warning) == 1 and not @is_warned
-      @is_warned = true
-    }
-
-    expect silence < (if @is_warned { 30m } else { 25m }) + 1s
-    if heard.contains("The music starts") and heard.contains("Bar 1 of 12") { @restart() }
-    if heard.contains(dismissal) {
-      expect silence > 30m - 1s and @is_warned
-      return false
-    }
+    if not @say("", end - Clock.monotonic()) { return false }
   }
 
   true
@@ -471,26 +471,33 @@ fn attend(name: Str, arrival: Ticks, remarks: Remarks) {
   var time = Clock.monotonic() + 70s * arrival
   sleep_until(time)
   var patron = Patron { name, silent_since: time }
-  _ = write_bytes(name, "join\nready\n", 0s)
+  expect patron.say("join\nready\n")
   for (pause, remark) in remarks {
     time += 70s * pause
     if not patron.stays_until(time) { return }
-    if remark is not :half_line { patron.restart() }
-    _ = write_bytes(name, remark.text, 0s)
+    expect patron.say(remark.text)
   }
 
   expect not patron.stays_until(time + 61m)  // One dance may restart their last silence.
 }
 
-test "whatever players do, each is warned after 25 minutes of silence, and dropped after 30" (
-  plans: [(Ticks, Remarks); 7],
-) with scenarios {
+fn all_attend(plans: [(Ticks, Remarks)]) {
   with_server(() => {
     _ = tasks.map_index(plans.size, at => {
       _ = tasks.sleep(70s * at)  // So even the simplest plans leave someone waiting for a dance.
       attend("player-{at}", plans[at].0, plans[at].1)
     })
   })
+}
+
+test "whatever players do, each is warned after 25 minutes of silence, and dropped after 30" (
+  plans: [(Ticks, Remarks); 7],
+) with scenarios {
+  all_attend(plans)
+}
+
+test "a dance restarts the silence of a player who is partway through a line" with scenarios {
+  all_attend([(1, [(3, :half_line)]), (1, []), (1, []), (1, [])])
 }
 
 test "each dance has new dirt, and spills lie on dust only as often as by chance" with scenarios {

@@ -54,7 +54,7 @@
   them, and their couple stays on the floor and is scored. If all dancers leave, there's no score.
 - Someone who sits out hears the steps and the scores, but sees no dirt. Dancers aren't told when
   onlookers come and go.
-- A connection is also closed after a line of over 256 bytes, or a minute in which it reads none of the
+- A connection is closed after a line of over 256 bytes, or a minute in which it reads none of the
   output that's waiting. A mistyped line is only refused.
 - Someone who falls 64 KiB behind misses the older half of it, and is told so. They never miss a
   warning of silence.

@@ -1,10 +1,10 @@
 # Notes
 
 ## Open questions about the spec
-- **Are dancers who let every beat run out silent?** Taken as yes. If none of them sends a line in a
-  dance of over 30 minutes, they're all disconnected, and an onlooker hears no scores.
-- **May a full hall drop someone who has yet to speak?** Taken as no, since they'd have had no warning.
-  So connections that never speak can keep the hall full for 30 minutes.
+- **May a newcomer take a house dancer's seat?** Taken as no. So one player who invites five house
+  dancers fills a room, even `ballroom`, and others have to pick another.
+- **May someone who isn't ready dismiss house dancers during a last call?** Taken as yes, since anyone
+  seated may. So a stranger can put off a dance that needs the house, as often as they like.
 
 ## Rules that must always hold
 1. My partner and I finish every beat on neighboring squares, or we both stay where we were.
@@ -20,6 +20,10 @@
    of my dance.
 10. A player who stays silent can't keep a seat for ever.
 11. No command shows me my partner's kind of dirt, or anyone else's step before its beat is over.
+12. A house dancer never cheats. Its choice depends only on what a person in its seat would have been
+    shown, and on chance that's unrelated to the dirt.
+13. Dancing with the house, I learn no more than I would from people who chose the same steps.
+14. The house never keeps anyone waiting, and never dances or keeps a room open without a person.
 
 ## Other rules that a player would notice
 
@@ -38,6 +42,24 @@
   (even a blank or mistyped one), and the start of a dance that they're in. Nothing else restarts it.
 - After 25 minutes of each silence the player alone is warned, once, seated or not. Five minutes after
   that warning they're disconnected, and their seat is given up.
+- Dancers who let every beat run out are silent. If none sends a line in a dance of over 30 minutes,
+  they're all disconnected, and an onlooker hears no scores.
+- A full hall drops nobody to make room, so connections that never speak can fill it for 30 minutes.
+
+### House dancers
+- Plain `invite` fills my partner's seat. Then, if fewer than two couples are complete, it completes
+  one more: a half-filled one if there is one, and the earliest letter first.
+- During a dance, plain `invite` fills only my partner's seat, even if I'm an onlooker. The other forms
+  and `dismiss` are refused. A stand-in plays from the current beat, and stays afterward. The leaver's
+  choice stands, and so does the deadline.
+- House dancers are announced as people are, by letter and broom first. Between dances, a room with
+  fewer than two complete couples suggests `invite`.
+- On a first or second beat, a house dancer plays the first step of the best way to finish the bar with
+  clear steps. A way is worth its figure's points. A mop adds 3 for each spill. A broom adds 1 for each
+  square that it sweeps and 3 for each swept one that its partner mops, and takes off 2 for new mud.
+- Each first step that ties for the best is as likely as the others.
+- On those beats it won't play a step on which its couple bumped in the last three, even before it
+  stood in. Only another couple makes a bump, and a wall or a stumble doesn't.
 
 ### The rest
 - The floor is 8 by 8, with 20 dusty squares and 14 spills. They're dealt apart, so a square may have
@@ -45,13 +67,14 @@
 - Brooms lead a room's first dance, and the lead changes hands with each dance.
 - `join` alone goes to the room `ballroom`, and prefers a seat that completes a couple. Anyone may join
   any room. A name is up to 32 letters, digits and hyphens, other than a, b, c, broom and mop.
-- A dance starts at once if everyone in the room is in one of two or three ready couples. Otherwise it
-  starts 30 seconds after two couples are ready. Dancers say `ready` again for each dance.
+- A dance needs two ready couples, and a person in a ready couple. It starts at once if every person in
+  the room is in one, and otherwise 30 seconds later. People say `ready` again for each dance.
 - A beat is played as soon as everyone with a say has chosen, or when its time is up. A couple whose
   step is missing stays put.
 - A choice is final, and counts for the beat on which it arrives. One that's out of turn is refused.
-- Nobody waits for a dancer who has left. Their seat stays closed until the dance is over, even to
-  them, and their couple stays on the floor and is scored. If all dancers leave, there's no score.
+- Nobody waits for a dancer who has left. Their seat stays closed to people until the dance is over,
+  even to them, and their couple stays on the floor and is scored. If no person is left in the dance,
+  there's no score.
 - Someone who sits out hears the steps and the scores, but sees no dirt. Dancers aren't told when
   onlookers come and go.
 - A connection is closed after a line of over 256 bytes, or a minute in which it reads none of the

@@ -10,11 +10,15 @@ pub const bars = 12
 
 pub type BeatCount = Int where 0 <= it <= 3 * bars
 
+// For each of the last three beats, oldest first, the step on which a couple bumped into another.
+pub type Bumps = [Step?; 3]
+
 // The choices are private, because they're secret until the beat is played.
 pub type Couple {
   pub readonly team: Team,
   pub readonly pose: Pose,
   pub readonly card: Card = Card {},
+  pub readonly bumps: Bumps = [none; 3],
   leader_choice: Step? = none,
   follower_choice: Step? = none,
 }
@@ -239,10 +243,12 @@ fn Couple.after(self, report: Report) -> Couple {
     none
   }
 
+  bumped: Step? = if (report.call, report.outcome) is (:step(step), :bumped) { step } else { none }
   Couple {
     team: @team,
     pose: report.outcome.landing(@pose),
     card: Card { steps: @card.steps + [danced] },
+    bumps: [@bumps[1], @bumps[2], bumped],
   }
 }
 

@@ -63,3 +63,21 @@ test "a figure counts only if every step of it was danced" {
   expect dance.couple(:a).card.figures() == [:promenade]
   expect dance.couple(:b).card.steps.all(step => step is none)
 }
+
+fn Dance.lead_a(edit self, step: Step) -> Outcome {
+  for seat in [a_broom, a_mop] { _ = @choose(seat, step) }
+  @play_beat()[0].outcome
+}
+
+test "a couple remembers a bump for three beats, and a wall isn't one" {
+  var dance = Dance.new([:a, :c], :broom)
+  for step in [Step.n, :n, :e, :e, :e] { _ = dance.lead_a(step) }
+  expect dance.lead_a(:e) == :bumped
+  expect dance.couple(:c).bumps == [none; 3]
+  for _ in 0..3 {
+    expect dance.couple(:a).bumps.has(:e)
+    expect dance.lead_a(:n) == :hit_wall
+  }
+
+  expect dance.couple(:a).bumps == [none; 3]
+}

@@ -41,7 +41,7 @@ spec fn Figure.is_made_of(self, first: Step, second: Step, third: Step) -> Bool 
 
 fn heading(step: Step) -> (Int, Int) { (step.dx, step.dy) }
 
-fn figure_of(first: Step, second: Step, third: Step) -> Figure? {
+pub fn figure_of(first: Step, second: Step, third: Step) -> Figure? {
   claim every figure: Figure {
     (result == figure) == figure.is_made_of(first, second, third)
   }
@@ -72,6 +72,9 @@ fn figure_of(first: Step, second: Step, third: Step) -> Figure? {
 // What a couple danced on each beat so far. A beat on which they were stopped, stumbled or were
 // late has none.
 pub data Card { steps: List<Step?> = [] }
+
+// The beats that have been played of the bar that's under way.
+pub fn Card.this_bar(self) -> [Step?] { @steps.last_items(@steps.size % 3) }
 
 // Bars count from 0 here.
 pub spec fn Card.has_in_bar(self, figure: Figure, bar: Int) -> Bool {

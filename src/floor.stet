@@ -11,7 +11,7 @@ const spills = 14
 
 pub type Floor { squares: [Square; 64] }
 
-fn index_of(spot: Spot) -> Int { spot.y * side + spot.x }
+pub fn index_of(spot: Spot) -> Int { spot.y * side + spot.x }
 
 pub spec fn Floor.history_at(self, spot: Spot) -> History { @squares[index_of(spot)].history }
 

@@ -10,7 +10,7 @@ pub fn draw(dance: Dance, floor: Floor, tool: Tool) -> Text {
 }
 
 // All that this tool sees of the floor, row by row.
-fn sight(floor: Floor, tool: Tool) -> List<Mark> {
+pub fn sight(floor: Floor, tool: Tool) -> List<Mark> {
   all_spots().map(spot => floor.seen_by(tool, spot))
 }
 

@@ -11,6 +11,8 @@ pub type RoomName = Text
 pub type Command =
   | join(room: RoomName, wish: Wish)
   | ready
+  | invite(Team?)
+  | dismiss(Team?)
   | step(Step)
   | look
   | figures
@@ -24,6 +26,10 @@ pub fn parse(line: [u8]) -> Command? {
   match words {
     ["join", ..] => parse_join(words[1..])
     ["ready"] => :ready
+    ["invite"] => :invite(none)
+    ["invite", couple] => :invite(try Team.from_name(couple))
+    ["dismiss"] => :dismiss(none)
+    ["dismiss", couple] => :dismiss(try Team.from_name(couple))
     ["look"] => :look
     ["figures"] => :figures
     ["help"] => :help
@@ -59,3 +65,5 @@ expect parse(each("join mop broom", "join a b", "join attic cellar", "join at\u{
 expect parse("join {"x".repeat(33)}") is none
 expect parse("CCW\r") == :step(:ccw)
 expect parse(each("n e", "ne", "ready now")) is none
+expect parse("Invite C") == :invite(:c) and parse("dismiss") == :dismiss(none)
+expect parse(each("invite mop", "dismiss a b", "invite d")) is none

@@ -19,7 +19,7 @@ pub shared port Shared = SharedState<Hall>
 data Place { room: Text, seat: Seat }
 data Guest { silence: Silence, outbox: Outbox = Outbox.new(), place: Place? = none }
 
-// A room lasts only while someone is in it, so the listener's limit on connections bounds both
+// A room lasts only while a person is in it, so the listener's limit on connections bounds both
 // tables.
 pub type Hall {
   beat_time: Duration,
@@ -83,6 +83,16 @@ pub fn Hall.run(edit self, edit tx: Tx, guest: GuestId, command: Command) fails 
       @rooms.at_to_edit(place.room).mark_ready(edit mail, place.seat)
       @advance(edit mail, place.room)
     }
+    :invite(team) => {
+      place = @place_of(guest)
+      @rooms.at_to_edit(place.room).invite(edit mail, place.seat, team)
+      @advance(edit mail, place.room)
+    }
+    :dismiss(team) => {
+      place = @place_of(guest)
+      @rooms.at_to_edit(place.room).dismiss(edit mail, team)
+      @advance(edit mail, place.room)
+    }
     :step(step) => {
       place = @place_of(guest)
       @rooms.at_to_edit(place.room).choose(place.seat, step)
@@ -104,7 +114,7 @@ fn acknowledge(edit mail: Mail, guest: GuestId, command: Command) uses nothing {
     :figures => mail.send(guest, help.figure_list())
     :help => mail.send(guest, help.rules())
     :leave => mail.send(guest, "You have left the room.\n")
-    :join(_, _) | :ready | :look | :quit => {}
+    :join(_, _) | :ready | :invite(_) | :dismiss(_) | :look | :quit => {}
   }
 }
 

@@ -33,6 +33,8 @@ claim never uses Mail.send except [
   Room.join,
   Room.leave,
   Room.mark_ready,
+  Room.invite,
+  Room.dismiss,
   Room.show,
   Room.advance,
   Room.abandon_dance,

@@ -244,6 +244,69 @@ test "the server won't start with a beat of under a second or over five minutes"
   })
 }
 
+const no_seat_to_fill = "! There's no seat to fill.\n"
+
+fn arrivals(seats: [Str]) -> Text { seats.map(seat => "{seat} (house) has arrived.\n").join("") }
+
+test "a lone player is told of invite, which makes up two couples" with scenarios {
+  with_server(() => {
+    expect send("ann", "join\n").ends_with("> Short of dancers? Say invite.\n")
+    expect send("ann", "invite\n") == arrivals(["A's mop", "B's broom", "B's mop"])
+    view = send("ann", "look\n")
+    expect view.starts_with("Here: A's broom, A's mop (house), B's broom (house), B's mop (house).")
+    expect view.ends_with("> Say ready to be in the next dance.\n")
+    expect send("ann", "invite\n") == no_seat_to_fill
+
+    expect send("ann", "dismiss b\n") == "B's broom (house) has left.\nB's mop (house) has left.\n"
+    expect send("ann", "look\n").ends_with("> Short of dancers? Say invite.\n")
+  })
+}
+
+test "invite and dismiss need a seat, and take at most a couple's letter" with scenarios {
+  with_server(() => {
+    _ = receive("ann")
+    for line in ["invite\n", "dismiss\n"] {
+      expect send("ann", line) == "! You aren't in a room. Say join first.\n"
+    }
+
+    _ = send("ann", "join\n")
+    for line in ["invite mop\n", "dismiss a b\n"] {
+      expect send("ann", line) == "! I don't know that one. Say help.\n"
+    }
+  })
+}
+
+test "a house dancer makes a fourth, and gives way to a person once dismissed" with scenarios {
+  with_server(() => {
+    people = four[..3]
+    for player in people { _ = send(player, "join\n") }
+    _ = receive("a broom")
+    expect send("a broom", "invite\n") == arrivals(["B's mop"])
+    for player in people { _ = receive(player) }
+
+    expect send("a mop", "dismiss a\n") == "! There's no house dancer to dismiss.\n"
+    expect send("a mop", "dismiss\n") == "B's mop (house) has left.\n"
+    for player in ["a broom", "b broom"] { expect receive(player) == "B's mop (house) has left.\n" }
+    expect send("b mop", "join\n").contains("You are B's mop in ballroom.\n")
+  })
+}
+
+test "players who join and invite at once never share a seat with the house" with scenarios {
+  with_server(() => {
+    replies = simulate(only: [], () => tasks.map(four, player => send(player, "join\ninvite\n")))
+    seated = replies.filter_map(reply => reply.cut_text("You are ").1?.cut_text(" in ").0)
+    expect seated.size + replies.count(reply => reply.contains("! No such seat is free.")) == 4
+
+    first = replies.find_where(reply => reply.contains("You are ")) else panic("nobody has a seat")
+    _ = receive(four[first])
+    view = send(four[first], "look\n")
+    expect view.count("'s ") - view.count("(house)") == seated.size and view.count("'s ") is 4 | 6
+    for seat in seated {
+      expect view.contains(seat) and not view.contains("{seat} (house)")
+    }
+  })
+}
+
 const warning = "! You have been silent for 25 minutes. Say look within 5 more to stay.\n"
 const dismissal = "! You have been silent for too long. Good night.\n"
 

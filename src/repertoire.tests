@@ -3,6 +3,7 @@ import ./commands { Command }
 
 pub const every_kind_of_line = [
   "join", "ready", "n", "look", "figures", "help", "leave", "quit", "oops", "",
+  "invite", "invite c", "dismiss",
 ]
 
 fn name_of(command: Command) -> Text { "{command}".cut('(').0 }

@@ -41,6 +41,9 @@ pub table Refusal | message: Str {
   already_ready   | "You're already down for the next dance."
   already_dancing | "You're already dancing."
   not_your_turn   | "You have no step to choose now. Wait for the beat."
+  no_seat_to_fill | "There's no seat to fill."
+  no_house_dancer | "There's no house dancer to dismiss."
+  dance_under_way | "Wait until the dance is over."
 }
 
 // What a room needs from outside to move on. The seeds are used only if a dance starts.
@@ -50,7 +53,8 @@ data Member { guest: GuestId, is_ready: Bool = false }
 
 pub type Room {
   name: Text,
-  members: Map<Seat, Member> = Map(),
+  members: Map<Seat, Member> = Map(),  // These are all people.
+  house: Set<Seat> = Set(),            // The server plays these seats.
   next_leader: Tool = :broom,
   game: Game? = none,
   deadline: MonotonicTime? = none,  // When the beat is played, or the dance starts, at the latest.
@@ -59,6 +63,8 @@ pub type Room {
   claim every seat, member in @members {
     every other, rival in @members { other == seat or rival.guest != member.guest }
   }
+  // No house dancer has a person's seat.
+  claim every seat in @house { not @members.has(seat) }
   // Coming, going and getting ready change neither the dance nor its deadline.
   claim every pub method except [advance, abandon_dance] { @deadline == old @deadline }
   claim every pub method except [advance, abandon_dance, choose] { identical(@game, old @game) }
@@ -74,9 +80,18 @@ spec fn Room.seat_of(self, guest: GuestId) -> Seat? {
 
 pub fn Room.new(name: Str) -> Room { Room { name } }
 
+// House dancers don't keep a room open.
 pub fn Room.is_empty(self) -> Bool { @members.is_empty() }
 
-spec fn Room.is_open(self, seat: Seat) -> Bool { not @members.has(seat) and not @is_dancing(seat) }
+fn Room.is_taken(self, seat: Seat) -> Bool { @members.has(seat) or @house.has(seat) }
+
+fn Room.seats_taken(self, team: Team) -> Int {
+  Tool.all.count(tool => @is_taken(Seat { team, tool }))
+}
+
+spec fn Room.is_open(self, seat: Seat) -> Bool {
+  not @members.has(seat) and not @house.has(seat) and not @is_dancing(seat)
+}
 
 pub fn Room.join(edit self, edit mail: Mail, guest: GuestId, wish: Wish) -> Seat {
   require every _, member in @members { member.guest != guest }
@@ -95,14 +110,44 @@ pub fn Room.join(edit self, edit mail: Mail, guest: GuestId, wish: Wish) -> Seat
 // Prefers a seat that completes a couple. A seat in the dance stays closed even if it's empty, or a
 // broom could come back as a mop and see both kinds of dirt.
 fn Room.free_seat(self, wish: Wish) -> Seat? {
-  free = all_seats()
-    .filter(seat => wish.allows(seat) and not @members.has(seat) and not @is_dancing(seat))
-  free.first_where(seat => @members.has(seat.partner())) else free.first()
+  free =
+    all_seats().filter(seat => wish.allows(seat) and not @is_taken(seat) and not @is_dancing(seat))
+  free.first_where(seat => @is_taken(seat.partner())) else free.first()
 }
 
 pub fn Room.leave(edit self, edit mail: Mail, seat: Seat) {
   @members.swap_remove(seat)
   @tell_of(edit mail, seat, "has left")
+}
+
+// Seats house dancers, at the request of the person in `seat`.
+pub fn Room.invite(edit self, edit mail: Mail, seat: Seat, team: Team?) {
+  if @game is not none and team is not none { fail Refusal.dance_under_way }
+  wanted: [Team?; 2] = if team is none {
+    [seat.team, @rival_to_invite(seat.team)]
+  } else {
+    [team, none]
+  }
+
+  invited = all_seats().filter(each => wanted.has(each.team) and not @is_taken(each))
+  if invited.is_empty() { fail Refusal.no_seat_to_fill }
+  @tell_of_house(edit mail, invited, "has arrived")
+  @house.extend(invited)
+}
+
+// The couple to complete so that `own` has someone to dance against, if one is needed.
+fn Room.rival_to_invite(self, own: Team) -> Team? {
+  rivals = Team.all.filter(team => team != own)
+  if @game is not none or rivals.any(team => @seats_taken(team) == 2) { return none }
+  rivals.first_where(team => @seats_taken(team) == 1) else rivals.first()
+}
+
+pub fn Room.dismiss(edit self, edit mail: Mail, team: Team?) {
+  if @game is not none { fail Refusal.dance_under_way }
+  dismissed = all_seats().filter(seat => @house.has(seat) and (team is none or team == seat.team))
+  if dismissed.is_empty() { fail Refusal.no_house_dancer }
+  @tell_of_house(edit mail, dismissed, "has left")
+  @house.retain(seat => not dismissed.has(seat))
 }
 
 fn Room.is_dancing(self, seat: Seat) -> Bool {
@@ -160,8 +205,8 @@ pub fn Room.show(self, edit mail: Mail, seat: Seat, preface: Str = "") {
 fn Room.view(self, seat: Seat) -> Text {
   if @game is some(game) and @is_dancing(seat) { return game.screen(seat) }
 
-  present = all_seats().filter(each => @members.has(each))
-  names = present.map(each => each.title() + if @is_ready(each) { " (ready)" } else { "" })
+  present = all_seats().filter(each => @is_taken(each))
+  names = present.map(each => each.title() + @badge(each))
   status = if @game is not none {
     "A dance is under way."
   } else if @deadline is not none {
@@ -171,7 +216,13 @@ fn Room.view(self, seat: Seat) -> Text {
   }
 
   prompt = if @is_ready(seat) { "" } else { "> Say ready to be in the next dance.\n" }
-  "Here: {names.join(", ")}.\n{status}\n{prompt}"
+  is_short = @game is none and Team.all.count(team => @seats_taken(team) == 2) < 2
+  hint = if is_short { "> Short of dancers? Say invite.\n" } else { "" }
+  "Here: {names.join(", ")}.\n{status}\n{prompt}{hint}"
+}
+
+fn Room.badge(self, seat: Seat) -> Str {
+  if @house.has(seat) { " (house)" } else if @is_ready(seat) { " (ready)" } else { "" }
 }
 
 fn Room.is_ready(self, seat: Seat) -> Bool {
@@ -410,6 +461,10 @@ fn Room.tell_of(self, edit mail: Mail, subject: Seat, deed: Str) {
       mail.send(member.guest, "{subject.title()} {deed}.\n")
     }
   }
+}
+
+fn Room.tell_of_house(self, edit mail: Mail, subjects: [Seat], deed: Str) {
+  for subject in subjects { @tell_of(edit mail, subject, "(house) {deed}") }
 }
 
 fn Room.announce(self, edit mail: Mail, text: Str) {

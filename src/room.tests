@@ -146,7 +146,54 @@ test "someone who isn't ready can't put off the last call" {
   expect room.game is not none
 }
 
-type Event = join(Wish) | ready(Seat) | step(Seat, Step) | leave(Seat) | wait(u8)
+fn seat_shown_as(symbol: Str) -> Seat {
+  all_seats().first_where(seat => seat.symbol() == symbol) else panic("there's no such seat")
+}
+
+// Seats are written as a picture shows them. The guests are numbered in the order given.
+fn room_of(people: Str) -> Room {
+  var room = Room.new("attic")
+  for guest, symbol in people.words().list() {
+    room.members[seat_shown_as(symbol)] = Member { guest: GuestId(guest) }
+  }
+
+  room
+}
+
+// The first of the people says invite. Returns the seats that are announced.
+fn invited_by(people: Str) -> Text {
+  var room = room_of(people), mail = Mail.new()
+  room.invite(edit mail, room.members.keys()[0], none) catch refusal { return refusal.message }
+  mail.text_for(0).replace(" (house) has arrived.\n", "; ")
+}
+
+test invited_by {
+  "A"         => "A's mop; B's broom; B's mop; "
+  "b"         => "A's broom; A's mop; B's broom; "
+  "C c"       => "A's broom; A's mop; "
+  "A c"       => "A's mop; C's broom; "
+  "C b a"     => "A's broom; C's mop; "
+  "A B C c"   => "A's mop; "
+  "A a B C c" => "There's no seat to fill."
+}
+
+test "a newcomer completes a house dancer's couple, and never takes its seat" {
+  var room = room_of("b C"), mail = Mail.new()
+  room.invite(edit mail, seat_shown_as("C"), :c)
+  room.invite(edit mail, seat_shown_as("C"), :b)
+  room.leave(edit mail, seat_shown_as("C"))
+  expect room.join(edit mail, GuestId(9), Wish { team: :b }) fails :no_seat
+  expect room.join(edit mail, GuestId(9), Wish {}) == seat_shown_as("C")
+}
+
+type Event =
+  | join(Wish)
+  | ready(Seat)
+  | invite(Seat, Team?)
+  | dismiss(Team?)
+  | step(Seat, Step)
+  | leave(Seat)
+  | wait(u8)
 
 // Returns the time that the events took.
 fn Room.go_through(edit self, edit mail: Mail, events: [Event]) -> Duration {
@@ -157,6 +204,8 @@ fn Room.go_through(edit self, edit mail: Mail, events: [Event]) -> Duration {
       match event {
         :join(wish) => _ = @join(edit mail, GuestId(10 + at), wish)
         :ready(seat) => if @members.has(seat) { @mark_ready(edit mail, seat) }
+        :invite(seat, team) => if @members.has(seat) { @invite(edit mail, seat, team) }
+        :dismiss(team) => @dismiss(edit mail, team)
         :step(seat, step) => if @members.has(seat) { @choose(seat, step) }
         :leave(seat) => if @members.has(seat) { @leave(edit mail, seat) }
         :wait(seconds) => elapsed += Duration.from_seconds(seconds)

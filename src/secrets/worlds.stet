@@ -9,6 +9,8 @@ pub type Act =
   | join(GuestId, Wish)
   | leave(Seat)
   | ready(Seat)
+  | invite(Seat, Team?)
+  | dismiss(Team?)
   | choose(Seat, Step)
   | look(Seat)
   | abandon(Text)
@@ -23,6 +25,8 @@ fn World.after(self, act: Act, cue: Cue) -> World? {
       :join(guest, wish) => _ = room.join(edit mail, guest, wish)
       :leave(seat) => room.leave(edit mail, seat)
       :ready(seat) => room.mark_ready(edit mail, seat)
+      :invite(seat, team) => room.invite(edit mail, seat, team)
+      :dismiss(team) => room.dismiss(edit mail, team)
       :choose(seat, step) => room.choose(seat, step)
       :look(seat) => room.show(edit mail, seat)
       :abandon(why) => room.abandon_dance(edit mail, why)

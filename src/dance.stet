@@ -106,6 +106,8 @@ pub fn Dance.role_of(self, tool: Tool) -> Role {
   if tool == @leader { :leader } else { :follower }
 }
 
+pub fn Dance.has(self, team: Team) -> Bool { @couples.any(couple => couple.team == team) }
+
 fn Dance.position_of(self, team: Team) -> Size {
   @couples.find_where(couple => couple.team == team) else panic("the couple isn't in this dance")
 }

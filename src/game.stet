@@ -1,10 +1,12 @@
-// A dance on a dirty floor. The floor is private, and gets out only as one dancer's picture, or as
-// the totals once the dance is over.
+// A dance on a dirty floor. The floor is private, and gets out only as one dancer's picture, as a
+// house dancer's step, or as the totals once the dance is over.
 part secrets/dirt_in_game, secrets/choices_in_game
 
+import random
 import ./dance { Dance }
 import ./floor { Floor, deal }
 import ./help
+import ./house { Outlook }
 import ./news
 import ./picture
 import ./scores
@@ -28,6 +30,34 @@ pub fn Game.new(teams: [Team], leader: Tool, seeds: Seeds) -> Game {
 
 // Returns false if it isn't this dancer's turn, or they've chosen already.
 pub fn Game.choose(edit self, seat: Seat, step: Step) -> Bool { @dance.choose(seat, step) }
+
+// Chooses for each of these seats that has a step to choose.
+pub fn Game.choose_for_house(edit self, seats: Set<Seat>, chance: u64) {
+  for (seat, step) in @house_steps(seats, chance) { _ = @dance.choose(seat, step) }
+}
+
+pub fn Game.house_steps(self, seats: Set<Seat>, chance: u64) -> List<(Seat, Step)> {
+  seats.keys()
+    .filter(seat => @dance.has(seat.team) and @dance.awaits(seat))
+    .map(seat => (seat, @house_step(seat, chance)))
+}
+
+// One draw of chance may serve several dancers and beats, so each has a stream of its own.
+fn Game.house_step(self, seat: Seat, chance: u64) -> Step {
+  turn = 6 * @dance.beats_played + 2 * Int(seat.team) + Int(seat.tool)
+  @outlook(seat).choose(random.stream(chance, turn))
+}
+
+fn Game.outlook(self, seat: Seat) -> Outlook {
+  couple = @dance.couple(seat.team)
+  Outlook {
+    marks: picture.sight(@floor, seat.tool),
+    pose: couple.pose,
+    others: @dance.couples.filter(each => each.team != seat.team).map(each => each.pose),
+    card: couple.card,
+    bumps: couple.bumps,
+  }
+}
 
 // Returns the news for the whole room.
 pub fn Game.play_beat(edit self) -> Text {

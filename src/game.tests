@@ -63,3 +63,66 @@ test "the news names each step for what it is" {
     expect game.dance_beat(step, :hold) == "A {words}.\nB holds still.\n"
   }
 }
+
+const a_broom = Seat { team: :a, tool: :broom }
+const a_mop = Seat { team: :a, tool: :mop }
+
+fn game_on(dusty: [Spot], wet: [Spot]) -> Game {
+  Game { dance: Dance.new([:a, :b], :broom), floor: Floor.new(dusty, wet) }
+}
+
+// A person calls `step` if it's their turn, and has a house partner. Returns the news of A.
+fn Game.partnered(edit self, person: Seat, step: Step, chance: u64) -> Text {
+  _ = @choose(person, step)
+  @choose_for_house(Set.of([person.partner()]), chance)
+  @play_beat().cut('\n').0
+}
+
+test "a house mop goes for the spills, even through dust, and ends with the earlier figure" (
+  chance: u64,
+) {
+  wet = [Spot { x: 0, y: 3 }, Spot { x: 1, y: 3 }]
+  is_dusty = each(false, true)
+  var game = game_on(if is_dusty { wet[1..] } else { [] }, wet)
+  expect game.partnered(a_broom, :e, chance) == "A glides east."
+  expect game.partnered(a_broom, :hold, chance) == "A glides south."
+  expect (game.floor.seen_by(:broom, wet[1]) is :mud) == is_dusty
+
+  (third, heard) = each(
+    (Step.e, "A glides east. That's a chasse!"),
+    (Step.w, "A stumbles: the leader chose w, the follower e."),
+  )
+  expect game.partnered(a_broom, third, chance) == heard
+}
+
+test "a house broom opens toward the only dust, whatever the spills" (
+  wet: List<Spot>,
+  chance: u64,
+) {
+  var game = game_on([Spot { x: 2, y: 2 }], wet)
+  expect game.partnered(a_mop, :hold, chance) == "A glides east."
+}
+
+test "with no dust, a house broom opens with n, e or s, each about as often" {
+  game = game_on([], [])
+  openings = List.filled_by(300, chance => game.house_step(a_broom, u64(chance)))
+  expect openings.all(step => step is :n | :e | :s)
+  for step in [Step.n, :e, :s] { expect 70 <= openings.count(each => each == step) <= 130 }
+}
+
+test "a house dancer doesn't repeat a step that bumped, even before it stood in" {
+  wet = [Spot { x: 3, y: 2 }, Spot { x: 4, y: 2 }]
+  var game = game_on([], wet)
+  for (a, b) in [(Step.e, Step.n), (:e, :n), (:hold, :w), (:hold, :w), (:hold, :hold)] {
+    _ = game.dance_beat(a, b)
+  }
+
+  has_bumped = each(false, true)
+  news = if has_bumped { game.dance_beat(:e, :n) } else { game.dance_beat(:hold, :hold) }
+  expect news.contains("A tries e, but bumps") == has_bumped
+  _ = game.dance_beat(:hold, :hold)
+
+  // Both `e e` and `swap e` would mop the two spills.
+  follows = Set.of(List.filled_by(40, chance => game.house_step(a_mop, u64(chance))))
+  expect follows == if has_bumped { Set.of([Step.swap]) } else { Set.of([Step.e, :swap]) }
+}

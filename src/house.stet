@@ -18,9 +18,10 @@ pub data Outlook {
   bumps: Bumps,
 }
 
-pub fn Outlook.choose(self, take chance: random.Rng) -> Step {
+pub fn Outlook.choose(self, chance: random.Rng) -> Step {
   if @card.this_bar().size == 2 { return @third_step() }
-  chance.choice(@best_steps()) else panic("holding still is always clear, and never a bump")
+  var rng = chance
+  rng.choice(@best_steps()) else panic("holding still is always clear, and never a bump")
 }
 
 // Where a step would end, if it's clear.

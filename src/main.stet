@@ -5,6 +5,7 @@ import net
 import tasks
 import server/listener
 import ./dance { Dance }
+import ./game { Game }
 import ./hall { Hall, Shared }
 import ./metronome
 import ./outbox { Outbox }
@@ -14,8 +15,8 @@ import ./silence { Silence }
 import ./square { Square }
 import ./talk
 
-// The dirt is read only to draw a dancer's own picture, and to score a dance that's over.
-claim never uses Square.seen_by except [Room.show]
+// The dirt is read only for a dancer's own picture or outlook, and to score a dance that's over.
+claim never uses Square.seen_by except [Room.show, Game.house_steps]
 claim never uses Square.is_cleaned_by except [scores.judge]
 claim never uses Square.is_muddied_by except [scores.judge]
 
@@ -23,7 +24,9 @@ claim never uses Square.is_muddied_by except [scores.judge]
 // method can't give away a secret by drawing a partner's view, or by trying a beat on a copy.
 claim never uses Room.show except [Hall.look, Room.join, Room.advance, Room.abandon_dance]
 claim never uses Dance.play_beat except [Room.advance]
-claim never uses Dance.choose except [Room.choose]
+claim never uses Dance.choose except [Room.choose, Game.choose_for_house]
+claim never uses Game.house_steps except [Game.choose_for_house]
+claim never uses Game.choose_for_house except [Room.advance]
 claim never uses Room.advance except [Hall.advance]
 
 // Mail is written only by those calls, and by one that can't see a room. So what a new accessor

@@ -150,9 +150,7 @@ pub fn Room.dismiss(edit self, edit mail: Mail, team: Team?) {
   @house.retain(seat => not dismissed.has(seat))
 }
 
-fn Room.is_dancing(self, seat: Seat) -> Bool {
-  @game is some(game) and game.dance.couples.any(couple => couple.team == seat.team)
-}
+fn Room.is_dancing(self, seat: Seat) -> Bool { @game is some(game) and game.dance.has(seat.team) }
 
 // The seats in the dance whose players are still here.
 fn Room.dancers(self) -> List<Seat> { @members.keys().filter(seat => @is_dancing(seat)) }

@@ -147,16 +147,18 @@ fn Hall.leave(edit self, edit mail: Mail, guest: GuestId, place: Place) {
 
 fn Hall.advance(edit self, edit mail: Mail, room: Str) {
   // Each kind of dirt gets a random draw of its own, from too many to try them all. With one seed
-  // for both, the spills would show a mop where the dust is.
+  // for both, the spills would show a mop where the dust is. The house's chance is a third draw,
+  // so that it's unrelated to both.
   claim before Random.below(choices) { choices >= 1 << 62 }
   claim before Room.advance(_, _, given) {
-    Random.below.calls.size == 2
+    Random.below.calls.size == 3
       and Random.below.calls[0].result == Int(given.seeds.dust)
       and Random.below.calls[1].result == Int(given.seeds.spills)
+      and Random.below.calls[2].result == Int(given.chance)
   }
 
   seeds = Seeds { dust: new_seed(), spills: new_seed() }
-  cue = Cue { now: Clock.monotonic(), beat_time: @beat_time, seeds }
+  cue = Cue { now: Clock.monotonic(), beat_time: @beat_time, seeds, chance: new_seed() }
   were_dancing = @rooms.at(room).dancing_guests()
   @rooms.at_to_edit(room).advance(edit mail, cue)
   for guest in @rooms.at(room).dancing_guests() {

@@ -46,3 +46,13 @@ test "a silent guest's seat is given up at once, however long the goodbye takes 
     expect hall.rooms.is_empty() == is_dismissed
   }
 }
+
+test "a room and its house dancers go with the last person, even during a dance" {
+  var hall = Hall { beat_time: 30s }, tx = Tx.for_test()
+  guest = hall.arrive()
+  hall.run(edit tx, guest, :join("attic", Wish {}))
+  hall.run(edit tx, guest, :invite(none))
+  if each(false, true) { hall.run(edit tx, guest, :ready) }
+  hall.depart(edit tx, guest)
+  expect hall.rooms.is_empty()
+}

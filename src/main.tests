@@ -307,6 +307,110 @@ test "players who join and invite at once never share a seat with the house" wit
   })
 }
 
+test "a lone player dances with the house, and is never kept waiting" with scenarios {
+  with_server(() => {
+    _ = send("ann", "join\ninvite\n")
+    _ = receive("ann")
+    var heard = send("ann", "ready\n")
+    expect heard.starts_with("A's broom is ready.\nThe music starts for A and B. The brooms lead.")
+    for _ in 0..24 {
+      expect heard.ends_with("swap hold\n")
+      heard.add(send("ann", "hold\n"))
+    }
+
+    expect heard.contains("The music ends.\nA scores") and not heard.contains("misses the beat")
+    wait(2m)
+    expect heard.count("The music starts") == 1 and receive("ann") == ""
+
+    encore = send("ann", "ready\n")
+    expect encore.contains("The music starts for A and B. The mops lead.")
+    (first_beat, second_beat) = encore.cut_text("Bar 1 of 12, second beat.")
+    expect not first_beat.contains("> ") and second_beat?.contains(", follow with a step") == true
+  })
+}
+
+test "two house couples don't dance until a person's couple is ready" with scenarios {
+  with_server(() => {
+    _ = send("ann", "join\n")
+    expect send("ann", "invite b\n") == arrivals(["B's broom", "B's mop"])
+    expect send("ann", "invite c\n") == arrivals(["C's broom", "C's mop"])
+    wait(1m)
+    expect send("ann", "ready\n") == "A's broom is ready.\n"
+    wait(1m)
+    expect send("ann", "invite\n")
+      .starts_with("A's mop (house) has arrived.\nThe music starts for A and B and C.")
+  })
+}
+
+test "the house stops when the last person leaves the dance, and goes with the room"
+    with scenarios {
+  with_server(() => {
+    for line in ["join\n", "invite\n", "ready\n"] { _ = send("ann", line) }
+    expect send("bob", "join\n").contains("You are C's broom in ballroom.\n")
+    close("ann")
+    expect receive("bob").starts_with(
+      "A's broom has left.\nThe dancers have all gone, and the music stops.\n\n"
+        + "Here: A's mop (house), B's broom (house), B's mop (house), C's broom.\n"
+    )
+
+    _ = send("bob", "leave\n")
+    expect send("bob", "join\n").starts_with("You are A's broom in ballroom.\nHere: A's broom.\n")
+  })
+}
+
+test "a stand-in plays from the current beat, unless the leaver had chosen" with scenarios {
+  with_server(() => {
+    seat_and_ready(four)
+    _ = dance_beat(0, ["e", "w"])
+    has_chosen = each(false, true)
+    if has_chosen { _ = send("a mop", "hold\n") }
+    close("a mop")
+    others = ["b broom", "b mop"]
+    for player in ["a broom"] + others[..] { _ = receive(player) }
+
+    expect send("a broom", "invite\n") == arrivals(["A's mop"])
+    for player in others { expect receive(player) == arrivals(["A's mop"]) }
+    expect send("b broom", "invite\n") == no_seat_to_fill
+    for line in ["invite c\n", "invite b\n", "dismiss\n", "dismiss c\n"] {
+      expect send("b broom", line) == "! Wait until the dance is over.\n"
+    }
+
+    news = send("b mop", "w\n")
+    expect news.contains("B glides west.") and not news.contains("misses the beat")
+    if has_chosen { expect news.contains("A holds still.") }
+    expect send("cy", "join a mop\n").contains("! No such seat is free.")
+  })
+}
+
+test "a stand-in doesn't put off the deadline, and stays after the dance" with scenarios {
+  with_server(() => {
+    seat_and_ready(four)
+    close("a broom")
+    wait(25s)
+    expect send("a mop", "invite\n").ends_with(arrivals(["A's broom"]))
+    wait(5s)
+    news = receive("a mop")
+    expect news.contains("B misses the beat.") and not news.contains("A misses the beat.")
+
+    _ = send("a mop", "hold\n")
+    heard = tasks.map(four[1..], player => hold_to_the_end(player))
+    expect heard[0].contains("Here: A's broom (house), A's mop, B's broom, B's mop.")
+  })
+}
+
+test "an onlooker may invite a partner for the next dance, and the dancers aren't told"
+    with scenarios {
+  with_server(() => {
+    seat_and_ready(four)
+    close("b mop")
+    expect not send("cy", "join\n").contains("Short of dancers?")
+    _ = receive("a mop")
+    expect send("cy", "invite\n") == arrivals(["C's mop"])
+    expect receive("a mop") == ""
+    expect dance_beat(0, ["e", "w"]).contains("\nA glides east.\nB glides west.\nBar 1")
+  })
+}
+
 const warning = "! You have been silent for 25 minutes. Say look within 5 more to stay.\n"
 const dismissal = "! You have been silent for too long. Good night.\n"
 
@@ -630,14 +734,14 @@ test "a dancer who stops reading holds up nobody else" with scenarios {
 // The next tests run the server twice, with only a secret changed, and compare all that the players
 // are sent. So they cover the hall and the connections, where the proofs in secrets/ stop.
 
-// Answers the hall's draws, which are for dust and for spills in turn.
+// Answers the hall's draws, which are for dust, for spills and for the house's chance in turn.
 shared type Dealer { dust: u32, spills: u32, draws: Int = 0 }
 
 Dealer is Random {
   fn below(edit self, n: Int) -> Int {
     if n < 1 << 62 { return 0 }  // This isn't for a seed.
     @draws += 1
-    (@draws << 32) + Int(if @draws % 2 == 1 { @dust } else { @spills })
+    (@draws << 32) + Int([@dust, @spills, 0][(@draws - 1) % 3])
   }
 
   forward bytes

@@ -46,8 +46,9 @@ pub table Refusal | message: Str {
   dance_under_way | "Wait until the dance is over."
 }
 
-// What a room needs from outside to move on. The seeds are used only if a dance starts.
-pub data Cue { now: MonotonicTime, beat_time: Duration, seeds: Seeds }
+// What a room needs from outside to move on. The seeds are used only if a dance starts, and the
+// chance only if a house dancer has a tie to settle.
+pub data Cue { now: MonotonicTime, beat_time: Duration, seeds: Seeds, chance: u64 }
 
 data Member { guest: GuestId, is_ready: Bool = false }
 
@@ -152,7 +153,7 @@ pub fn Room.dismiss(edit self, edit mail: Mail, team: Team?) {
 
 fn Room.is_dancing(self, seat: Seat) -> Bool { @game is some(game) and game.dance.has(seat.team) }
 
-// The seats in the dance whose players are still here.
+// The seats in the dance whose people are still here.
 fn Room.dancers(self) -> List<Seat> { @members.keys().filter(seat => @is_dancing(seat)) }
 
 pub fn Room.dancing_guests(self) -> List<GuestId> {
@@ -224,7 +225,7 @@ fn Room.badge(self, seat: Seat) -> Str {
 }
 
 fn Room.is_ready(self, seat: Seat) -> Bool {
-  @members.get(seat) is some(member) and member.is_ready
+  @house.has(seat) or (@members.get(seat) is some(member) and member.is_ready)
 }
 
 fn Room.ready_teams(self) -> List<Team> {
@@ -275,7 +276,10 @@ pub fn Room.advance(edit self, edit mail: Mail, cue: Cue) {
   }
 
   @play_beats(edit mail, cue)
-  if @game is none { @gather(edit mail, cue) }
+  if @game is none {
+    @gather(edit mail, cue)
+    @play_beats(edit mail, cue)  // A dance may open with a beat on which only the house has a say.
+  }
 }
 
 fn Room.is_time_for_beat(self, now: MonotonicTime) -> Bool {
@@ -308,14 +312,15 @@ fn Room.play_beats(edit self, edit mail: Mail, cue: Cue) {
 }
 
 fn Room.gather(edit self, edit mail: Mail, cue: Cue) {
-  couples = @ready_teams().size
-  if couples < 2 {
+  teams = @ready_teams()
+  people_ready = @members.count((seat, _) => teams.has(seat.team))
+  if teams.size < 2 or people_ready == 0 {
     if @deadline is not none {
       @announce(edit mail, "The dance is put off until two couples are ready.\n")
     }
 
     @deadline = none
-  } else if @members.size == 2 * couples or @is_due(cue.now) {
+  } else if people_ready == @members.size or @is_due(cue.now) {
     @start_dance(edit mail, cue)
   } else if @deadline is none {
     @deadline = cue.now + last_call
@@ -323,7 +328,7 @@ fn Room.gather(edit self, edit mail: Mail, cue: Cue) {
   }
 }
 
-// Nobody waits for a dancer who has left.
+// Nobody waits for the house, or for a dancer who has left.
 fn Room.has_every_choice(self) -> Bool {
   @game is some(game) and not @dancers().any(seat => game.dance.awaits(seat))
 }
@@ -371,7 +376,7 @@ fn Room.play_beat(edit self, edit mail: Mail, cue: Cue) {
 
   // The whole room hears the news, and the last beat's scores.
   claim old @game is some(game)
-    and game.after_beat() is some((next, text))
+    and game.after_house(@house, cue.chance).after_beat() is some((next, text))
     and (if next.dance.is_over() { @game is none } else { @game == next })
     and every guest: GuestId {
       mail.sent_to(guest)
@@ -384,6 +389,10 @@ fn Room.play_beat(edit self, edit mail: Mail, cue: Cue) {
     }
 
   edit game = @game else panic("there's no dance")
+
+  // Nothing that a house dancer goes by changes during a beat, so choosing now is the same as
+  // choosing at its start. It also means that a room never holds an unplayed step of the house's.
+  game.choose_for_house(@house, cue.chance)
   text = game.play_beat()
   is_over = game.dance.is_over()
   @announce(edit mail, "\n{text}")

@@ -4,6 +4,7 @@ const cue = Cue {
   now: MonotonicTime.distant_past(),
   beat_time: 10s,
   seeds: Seeds { dust: 1, spills: 2 },
+  chance: 3,
 }
 
 fn after(wait: Duration) -> Cue { Cue { ..cue, now: cue.now + wait } }
@@ -184,6 +185,21 @@ test "a newcomer completes a house dancer's couple, and never takes its seat" {
   room.leave(edit mail, seat_shown_as("C"))
   expect room.join(edit mail, GuestId(9), Wish { team: :b }) fails :no_seat
   expect room.join(edit mail, GuestId(9), Wish {}) == seat_shown_as("C")
+}
+
+test "the house has no last call once the only ready person has gone" {
+  var room = room_of("A"), mail = Mail.new()
+  for team in Team.all { room.invite(edit mail, seat_shown_as("A"), team) }
+  room.dismiss(edit mail, :c)
+  latecomer = room.join(edit mail, GuestId(1), Wish {})
+  room.mark_ready(edit mail, seat_shown_as("A"))
+  room.advance(edit mail, cue)
+  expect mail.text_for(1).ends_with("Last call! The couples who are ready start in 30s.\n")
+
+  room.leave(edit mail, seat_shown_as("A"))
+  room.invite(edit mail, latecomer, :a)
+  room.advance(edit mail, after(30s))
+  expect room.ready_teams() == [:a, :b] and room.game is none and room.deadline is none
 }
 
 type Event =

@@ -27,8 +27,16 @@ pub fn rules() -> Text {
               hold      stay put
     A wall stops you both. So does a square that another couple is on or wants.
 
+    The server plays house dancers. On a third beat, one takes the step that
+    completes a figure, if no wall or couple is in its way. Of two, it prefers a
+    figure that you haven't yet made in this dance, and then the earlier in n e s w.
+    With none, it chooses hold.
+
     Commands: join [ROOM] [a|b|c] [broom|mop]
               ready     be in the next dance
+              invite    seat house dancers as your partner and a second couple
+              dismiss   remove the house dancers
+              invite a|b|c, dismiss a|b|c   do so for just that couple
               look      see the floor, or who is here
               figures   list the figures, which score too
               leave, quit, help

@@ -176,6 +176,10 @@ pub fn Hall.due_guests(self, now: MonotonicTime) -> List<GuestId> {
   @guests.keys_where((_, guest) => guest.silence.is_due(now))
 }
 
+pub fn Hall.can_dance(self, name: Str) -> Bool {
+  @rooms.get(name) is some(room) and room.can_dance()
+}
+
 pub fn Hall.hurry(edit self, edit tx: Tx, room: Str) {
   var mail = Mail.new()
   if @rooms.has(room) { @advance(edit mail, room) }  // It may have emptied since it fell due.

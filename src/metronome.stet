@@ -18,10 +18,17 @@ pub fn run() {
 
 // A panic here would end the whole server, so it's confined to one room's dance.
 fn hurry(room: Str) {
-  tasks.isolated(
-    () => shared_state.change(Shared, (state, tx) => state.hurry(edit tx, room))
-  ) catch why {
+  move_on(room) catch why {
     Log.line("abandoned the dance in {room}: {why}")
     shared_state.change(Shared, (state, tx) => state.abandon_dance(edit tx, room))
+
+    // The house stays ready, so an onlooker may be owed a last call.
+    if shared_state.read(Shared, state => state.can_dance(room)) {
+      move_on(room) catch again { Log.line("couldn't call the next dance in {room}: {again}") }
+    }
   }
+}
+
+fn move_on(room: Str) {
+  tasks.isolated(() => shared_state.change(Shared, (state, tx) => state.hurry(edit tx, room)))
 }

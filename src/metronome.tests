@@ -47,3 +47,19 @@ test "a panic in a late beat stops only that room's dance"
 
   for guest in cellar { expect heard_by(guest).contains("Bar 1 of 12, third beat.") }
 }
+
+test "after a panic stops a dance, an onlooker who is ready gets to dance with the house"
+    with Shared = hall.new(30s) {
+  guests = List.filled_by(2, _ => {
+    guest = seat_and_ready("attic")
+    shared_state.change(Shared, (state, tx) => state.run(edit tx, guest, :invite(none)))
+    guest
+  })
+
+  sim.allow_panics(1)
+  Random.below.answer_next(-1)  // This breaks its guard, just once.
+  tasks.cancel_when(() => { _ = tasks.sleep(65s) }, run)
+
+  since = heard_by(guests[1]).cut_text("The server has had a fault").1 else panic("no fault")
+  expect since.contains("The music starts for B and C.")
+}

@@ -311,16 +311,20 @@ fn Room.play_beats(edit self, edit mail: Mail, cue: Cue) {
   }
 }
 
+pub fn Room.can_dance(self) -> Bool { @ready_teams().size >= 2 and @people_in_ready_couples() > 0 }
+
+fn Room.people_in_ready_couples(self) -> Int {
+  @members.count((seat, _) => @is_ready(seat) and @is_ready(seat.partner()))
+}
+
 fn Room.gather(edit self, edit mail: Mail, cue: Cue) {
-  teams = @ready_teams()
-  people_ready = @members.count((seat, _) => teams.has(seat.team))
-  if teams.size < 2 or people_ready == 0 {
+  if not @can_dance() {
     if @deadline is not none {
       @announce(edit mail, "The dance is put off until two couples are ready.\n")
     }
 
     @deadline = none
-  } else if people_ready == @members.size or @is_due(cue.now) {
+  } else if @people_in_ready_couples() == @members.size or @is_due(cue.now) {
     @start_dance(edit mail, cue)
   } else if @deadline is none {
     @deadline = cue.now + last_call

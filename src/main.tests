@@ -939,3 +939,74 @@ test "figures and then help read the same, whatever the dirt and the partner's t
     expect replies_to_choice(2, "a broom", secret, lines).heard["a mop"] == wanted
   }
 }
+
+// Deals the same floor for every dance, however many draws came before it.
+shared type StackedDeck { seed: u32, draws: Int = 0 }
+
+StackedDeck is Random {
+  fn below(edit self, n: Int) -> Int {
+    if n < 1 << 62 { return 0 }  // This isn't for a seed.
+    @draws += 1
+    3 * Int(@seed) + @draws % 3
+  }
+
+  forward bytes
+}
+
+// The steps that the leader and the follower chose, going by a couple's line of the news.
+fn steps_behind(line: Str) -> [Text; 2]? {
+  words = line.words().map(word => word.trim_chars(punctuation))
+  step = match words {
+    [_, "stumbles", _, _, _, led, _, _, followed] => return [led, followed]
+    [_, "glides", way, ..] => way[..1]
+    [_, "turns", way, ..] => if way == "clockwise" { "cw" } else { "ccw" }
+    [_, "swaps", ..] => "swap"
+    [_, "holds", ..] => "hold"
+    [_, "tries", tried, ..] => tried
+    else => return none
+  }
+
+  [step, step]
+}
+
+const punctuation = ascii_set(".,:")
+
+// `player` dances at random, and tries every command before each step. If there's a script, three
+// people dance by it, and otherwise the house dances. Returns all that `player` hears of the dance.
+fn dance_seen_by(player: Str, seed: u32, script: [[Text; 2]]) -> Text {
+  var heard = "", rng = random.new(seed)
+  asides = every_kind_of_line.filter(line => line is not "n" | "leave" | "quit").join("\n")
+  people = if script.is_empty() { [] } else { four.filter(other => other != player) }
+  with Random = StackedDeck { seed } {
+    with_server(() => {
+      seat_and_ready(people)
+      heard.add(send(player, "join {player}\ninvite\nready\n"))
+      for beat in 0..36 {
+        has_a_say = four.filter(each => beat % 3 == 2 or each.ends_with(["broom", "mop"][beat % 3]))
+        if has_a_say.has(player) {
+          heard.add(send(player, "{asides}\n{moves[rng.below(moves.size)]}\n"))
+        }
+
+        for at, other in four {
+          if people.has(other) and has_a_say.has(other) {
+            _ = send(other, "{script[2 * beat + at / 2][at % 2]}\n")
+          }
+        }
+      }
+
+      heard.add(receive(player))
+    })
+  }
+
+  dance = heard.cut_text("The music starts").1 else panic("there was no dance")
+  dance.cut_text("Here: ").0
+}
+
+test "a dance with the house reads just like one with people who chose the same steps" (seed: u32)
+    with scenarios {
+  player = each("a broom", "a mop")
+  with_house = dance_seen_by(player, seed, [])
+  script = with_house.lines().filter_map(line => steps_behind(line))
+  expect script.size == 2 * 36 and with_house.contains("The music ends.")
+  expect dance_seen_by(player, seed, script) == with_house
+}

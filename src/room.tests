@@ -258,6 +258,33 @@ test "whatever the players did, a room truly says if a dance is coming" (events:
   }
 }
 
+test "whatever the players did, the house misses no beat, and only a person is waited for" (
+  events: List<Event>,
+) {
+  var mail = Mail.new()
+  var room = ready_room(edit mail, each(1..=3))
+  room.invite(edit mail, seat_shown_as("A"), each(none, some(Team.c)))
+  elapsed = room.go_through(edit mail, events)
+  people = room.members.keys()
+  game = room.game else {
+    has_couple = people.any(seat => room.members[seat].is_ready and room.is_ready(seat.partner()))
+    expect (room.deadline is not none) == (has_couple and room.ready_teams().size >= 2)
+    return
+  }
+
+  awaited = people.filter(seat => room.is_dancing(seat) and game.dance.awaits(seat))
+  expect not awaited.is_empty()
+
+  var news = Mail.new()
+  for seat in awaited { room.choose(seat, :hold) }
+  room.advance(edit news, after(elapsed))
+  heard = news.text_for(Int(room.members[awaited[0]].guest))
+  expect heard != ""
+  for team in Team.all.filter(team => room.seats_taken(team) == 2) {
+    expect not heard.contains("{team.letter} misses the beat")
+  }
+}
+
 test "dancers say ready again for each dance, and someone who sat out stays ready" {
   players = each(4..=6)
   var mail = Mail.new()

@@ -1,4 +1,5 @@
-// Runs the built server on real sockets and a real clock: 50 full rooms dance side by side.
+// Runs the built server on real sockets and a real clock: 50 full rooms dance side by side, and
+// then 50 that each have one person and five house dancers.
 import exec
 import net
 import settings
@@ -44,6 +45,20 @@ fn play_beat(clients: [net.Conn], bar: Int, beat: Int) {
   }
 }
 
+fn dance_with_house(port: net.Port) {
+  clients = List.filled_by(rooms, _ => net.connect("127.0.0.1", port))
+  for room, client in clients {
+    client.add("join solo-{room}\ninvite\ninvite c\nready\n" + "hold\n".repeat(24))
+  }
+
+  for client in clients {
+    heard = read_until(client, "C scores")
+    if heard.contains("misses the beat") { panic("the house missed a beat") }
+    if not heard.contains("That's a") { panic("the house made no figures") }
+    if heard.has('~') { panic("a player saw the wrong kind of dirt") }
+  }
+}
+
 fn main() {
   program = Env.get("PROGRAM") else panic("PROGRAM isn't set")
   port = settings.port("PORT") else panic("PORT isn't set")
@@ -66,5 +81,6 @@ fn main() {
     if results.count("1 figure and 11 repeats.") != 3 { panic("a whisk wasn't scored") }
   }
 
+  dance_with_house(port)
   if exec.stop(server, :term, 10s) is not :exited(0) { panic("the server didn't stop cleanly") }
 }

@@ -137,6 +137,12 @@ pub fn Dance.awaits(self, seat: Seat) -> Bool {
   @couple(seat.team).awaits(@role_of(seat.tool), @beat())
 }
 
+pub fn Dance.awaited_of(self, seats: Set<Seat>) -> List<Seat> {
+  claim every seat: Seat { result.has(seat) == (seats.has(seat) and @is_turn_of(seat)) }
+
+  seats.keys().filter(seat => @has(seat.team) and @awaits(seat))
+}
+
 // Returns false if it isn't this dancer's turn, or they've chosen already.
 pub fn Dance.choose(edit self, seat: Seat, step: Step) -> Bool {
   claim result == (old self).is_turn_of(seat)
@@ -164,6 +170,38 @@ pub fn Dance.choose(edit self, seat: Seat, step: Step) -> Bool {
   }
 
   true
+}
+
+pub spec fn Dance.has_same_choice(self, other: Dance, seat: Seat) -> Bool {
+  role = @role_of(seat.tool)
+  @couples.size == other.couples.size and every at, couple in other.couples {
+    @couples[at].team == couple.team
+      and (couple.team != seat.team or @couples[at].choice_of(role) == couple.choice_of(role))
+  }
+}
+
+pub fn Dance.choose_all(edit self, choices: [(Seat, Step)]) {
+  claim @leader == old @leader and @beats_played == old @beats_played
+  claim every seat: Seat {
+    if choices.any(choice => choice.0 == seat) {
+      not @is_turn_of(seat)
+    } else {
+      @has_same_choice(old self, seat)
+    }
+  }
+
+  for at, (chooser, step) in choices {
+    invariant @leader == old @leader and @beats_played == old @beats_played
+    invariant every seat: Seat {
+      if choices[..at].any(choice => choice.0 == seat) {
+        not @is_turn_of(seat)
+      } else {
+        @has_same_choice(old self, seat)
+      }
+    }
+
+    _ = @choose(chooser, step)
+  }
 }
 
 // What one couple did on a beat.

@@ -1,6 +1,6 @@
 // A dance on a dirty floor. The floor is private, and gets out only as one dancer's picture, as a
 // house dancer's step, or as the totals once the dance is over.
-part secrets/dirt_in_game, secrets/choices_in_game
+part secrets/dirt_in_game, secrets/choices_in_game, secrets/house_in_game
 
 import random
 import ./dance { Dance }
@@ -33,13 +33,21 @@ pub fn Game.choose(edit self, seat: Seat, step: Step) -> Bool { @dance.choose(se
 
 // Chooses for each of these seats that has a step to choose.
 pub fn Game.choose_for_house(edit self, seats: Set<Seat>, chance: u64) {
-  for (seat, step) in @house_steps(seats, chance) { _ = @dance.choose(seat, step) }
+  // The house is never late. It doesn't choose for anyone else, or undo a leaver's choice.
+  claim every seat in seats { not @dance.is_turn_of(seat) }
+  claim every seat: Seat {
+    (seats.has(seat) and (old @dance).is_turn_of(seat)) or @dance.has_same_choice(old @dance, seat)
+  }
+
+  @dance.choose_all(@house_steps(seats, chance))
 }
 
 pub fn Game.house_steps(self, seats: Set<Seat>, chance: u64) -> List<(Seat, Step)> {
-  seats.keys()
-    .filter(seat => @dance.has(seat.team) and @dance.awaits(seat))
-    .map(seat => (seat, @house_step(seat, chance)))
+  claim every seat: Seat {
+    result.any(choice => choice.0 == seat) == (seats.has(seat) and @dance.is_turn_of(seat))
+  }
+
+  @dance.awaited_of(seats).map(seat => (seat, @house_step(seat, chance)))
 }
 
 // One draw of chance may serve several dancers and beats, so each has a stream of its own.
@@ -53,7 +61,7 @@ fn Game.outlook(self, seat: Seat) -> Outlook {
   Outlook {
     marks: picture.sight(@floor, seat.tool),
     pose: couple.pose,
-    others: @dance.couples.filter(each => each.team != seat.team).map(each => each.pose),
+    others: @dance.couples.map(each => each.pose).filter(pose => pose != couple.pose),
     card: couple.card,
     bumps: couple.bumps,
   }

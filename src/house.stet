@@ -69,6 +69,8 @@ fn Outlook.way_so_far(self) -> Way {
 
 // The most that the bar is worth if `way` goes on with `step`, or none if that step isn't clear.
 fn Outlook.best_worth(self, take way: Way, step: Step, made: [Figure]) -> Int? {
+  decreases 3 - way.beats
+
   way.pose = try @landing(way.pose, step)
   way.bar[way.beats] = step
   way.beats += 1

@@ -1,5 +1,5 @@
 // One ballroom and the players in it. It uses no ports: what it has to say goes into a Mail.
-part secrets/worlds, secrets/dirt_in_room, secrets/choices_in_room
+part secrets/worlds, secrets/dirt_in_room, secrets/choices_in_room, secrets/house_in_room
 
 import ./dance { Dance }
 import ./game { Game, Seeds }
@@ -124,22 +124,21 @@ pub fn Room.leave(edit self, edit mail: Mail, seat: Seat) {
 // Seats house dancers, at the request of the person in `seat`.
 pub fn Room.invite(edit self, edit mail: Mail, seat: Seat, team: Team?) {
   if @game is not none and team is not none { fail Refusal.dance_under_way }
-  wanted: [Team?; 2] = if team is none {
-    [seat.team, @rival_to_invite(seat.team)]
-  } else {
-    [team, none]
-  }
-
-  invited = all_seats().filter(each => wanted.has(each.team) and not @is_taken(each))
+  rival = if team is none and @game is none { @rival_to_invite(seat.team) } else { none }
+  invited = @empty_seats(team else seat.team, rival)
   if invited.is_empty() { fail Refusal.no_seat_to_fill }
   @tell_of_house(edit mail, invited, "has arrived")
   @house.extend(invited)
 }
 
+fn Room.empty_seats(self, team: Team, rival: Team?) -> List<Seat> {
+  all_seats().filter(seat => (seat.team == team or seat.team == rival) and not @is_taken(seat))
+}
+
 // The couple to complete so that `own` has someone to dance against, if one is needed.
 fn Room.rival_to_invite(self, own: Team) -> Team? {
   rivals = Team.all.filter(team => team != own)
-  if @game is not none or rivals.any(team => @seats_taken(team) == 2) { return none }
+  if rivals.any(team => @seats_taken(team) == 2) { return none }
   rivals.first_where(team => @seats_taken(team) == 1) else rivals.first()
 }
 
@@ -203,10 +202,13 @@ pub fn Room.show(self, edit mail: Mail, seat: Seat, preface: Str = "") {
 // A dancer sees the floor. Anyone else sees only who is here.
 fn Room.view(self, seat: Seat) -> Text {
   if @game is some(game) and @is_dancing(seat) { return game.screen(seat) }
+  @roll_call(seat, @game is not none)
+}
 
+fn Room.roll_call(self, seat: Seat, is_under_way: Bool) -> Text {
   present = all_seats().filter(each => @is_taken(each))
   names = present.map(each => each.title() + @badge(each))
-  status = if @game is not none {
+  status = if is_under_way {
     "A dance is under way."
   } else if @deadline is not none {
     "Last call! The couples who are ready start within {last_call}."
@@ -215,7 +217,7 @@ fn Room.view(self, seat: Seat) -> Text {
   }
 
   prompt = if @is_ready(seat) { "" } else { "> Say ready to be in the next dance.\n" }
-  is_short = @game is none and Team.all.count(team => @seats_taken(team) == 2) < 2
+  is_short = not is_under_way and Team.all.count(team => @seats_taken(team) == 2) < 2
   hint = if is_short { "> Short of dancers? Say invite.\n" } else { "" }
   "Here: {names.join(", ")}.\n{status}\n{prompt}{hint}"
 }
@@ -380,7 +382,8 @@ fn Room.play_beat(edit self, edit mail: Mail, cue: Cue) {
 
   // The whole room hears the news, and the last beat's scores.
   claim old @game is some(game)
-    and game.after_house(@house, cue.chance).after_beat() is some((next, text))
+    and game.after_house(@house, cue.chance) is some(chosen)
+    and chosen.after_beat() is some((next, text))
     and (if next.dance.is_over() { @game is none } else { @game == next })
     and every guest: GuestId {
       mail.sent_to(guest)
@@ -460,9 +463,13 @@ fn Room.begin_beat(edit self, edit mail: Mail, cue: Cue) {
 }
 
 // Dancers hear nothing of onlookers, who could otherwise flood their screens by coming and going.
+spec fn Room.hears_of(self, guest: GuestId, subject: Seat) -> Bool {
+  @seat_of(guest) is some(seat) and (@is_dancing(subject) or not @is_dancing(seat))
+}
+
 fn Room.tell_of(self, edit mail: Mail, subject: Seat, deed: Str) {
   claim every guest: GuestId {
-    hears = @seat_of(guest) is some(seat) and (@is_dancing(subject) or not @is_dancing(seat))
+    hears = @hears_of(guest, subject)
     mail.sent_to(guest)
       == (old mail).sent_to(guest) + if hears { "{subject.title()} {deed}.\n" } else { "" }
   }
@@ -474,7 +481,17 @@ fn Room.tell_of(self, edit mail: Mail, subject: Seat, deed: Str) {
   }
 }
 
+spec fn Room.word_of_house(self, guest: GuestId, subjects: [Seat], deed: Str) -> [u8] {
+  subjects.flat_map(subject => {
+    if @hears_of(guest, subject) { "{subject.title()} (house) {deed}.\n".bytes } else { [] }
+  })
+}
+
 fn Room.tell_of_house(self, edit mail: Mail, subjects: [Seat], deed: Str) {
+  claim every guest: GuestId {
+    mail.sent_to(guest) == (old mail).sent_to(guest) + @word_of_house(guest, subjects, deed)
+  }
+
   for subject in subjects { @tell_of(edit mail, subject, "(house) {deed}") }
 }
 

@@ -51,6 +51,9 @@ pub proof fn choices_stay_hidden(a: World, b: World, act: Act, cue: Cue, guest: 
     choosing_tells_nothing(a, b, seat, step, step, cue, guest)
   } else if act is :join(newcomer, wish) {
     joining_hides_choices(a, b, newcomer, wish, cue, guest)
+  } else if act is :invite(_, _) | :dismiss(_) {
+    views_hide_choices(a.room, b.room, guest)
+    house_seats_ignore_game(a, b, act, cue, cue, guest)
   } else {
     commands_hide_choices(a, b, act, cue, guest)
   }
@@ -79,7 +82,7 @@ proof fn commands_hide_choices(a: World, b: World, act: Act, cue: Cue, guest: Gu
   (a_next, b_next) = (a.after(act, cue), b.after(act, cue))
 
   require a.room.differs_only_in_choices(b.room), a.mail.sent_to(guest) == b.mail.sent_to(guest)
-  require act is not :advance | :choose(_, _) | :join(_, _)
+  require act is not :advance | :choose(_, _) | :join(_, _) | :invite(_, _) | :dismiss(_)
 
   claim differ_only_in_choices(a_next, b_next)
   claim say_the_same(a_next, b_next, guest) by { cases act }

@@ -28,13 +28,6 @@ pub proof fn screens_hide_dirt(a: Game, b: Game, seat: Seat) {
   picture.pictures_are_alike(a.dance, a.floor, b.floor, seat.tool)
 }
 
-// `choose_for_house`, in a form that a claim can call.
-pub fn Game.after_house(self, seats: Set<Seat>, chance: u64) -> Game {
-  var game = self
-  game.choose_for_house(seats, chance)
-  game
-}
-
 // `play_beat`, in a form that a claim can call. To a proof it's none if the call panics.
 pub fn Game.after_beat(self) -> (Game, Text)? {
   var game = self

@@ -39,7 +39,8 @@ spec fn finished_game(room: Room, mail: Mail, cue: Cue) -> Game? {
   if not room.owes_a_beat(cue.now) { return none }
   next = try after_beat(room, mail, cue)
   if next.room.game is not none { return finished_game(next.room, next.mail, cue) }
-  (try (try room.game).after_beat()).0
+  chosen = try (try room.game).after_house(room.house, cue.chance)
+  (try chosen.after_beat()).0
 }
 
 spec fn have_same_totals(a: Game?, b: Game?) -> Bool {
@@ -50,17 +51,48 @@ spec fn Twins.have_same_totals(self) -> Bool {
   have_same_totals(finished_game(@a.room, @a.mail, @cue), finished_game(@b.room, @b.mail, @b_cue()))
 }
 
+// Whether the house chooses the same steps in both rooms, on each of the beats that are due now.
+spec fn Twins.have_same_house_steps(self) -> Bool {
+  decreases @a.room.beats_left()
+
+  if not @a.room.owes_a_beat(@cue.now) { return true }
+  (some(one), some(another)) = (@a.room.game, @b.room.game) else return true
+  if not one.has_same_house_steps(another, @a.room.house, @cue.chance) { return false }
+  a = after_beat(@a.room, @a.mail, @cue) else return true
+  b = after_beat(@b.room, @b.mail, @b_cue()) else return true
+  Twins { ..self, a, b }.have_same_house_steps()
+}
+
+// The rooms when `advance` has started any new dance, and has yet to play its opening beat.
+spec fn Twins.gathered(self) -> Twins? {
+  (a, b) = (try @a.after_dancing(@cue), try @b.after_dancing(@b_cue()))
+  if a.room.game is not none { return none }
+  Twins {
+    ..self,
+    a: try after_gathering(a.room, a.mail, @cue),
+    b: try after_gathering(b.room, b.mail, @b_cue()),
+  }
+}
+
 spec fn Twins.end_with_different_totals(self) -> Bool {
-  not @a.room.is_deserted() and not @have_same_totals()
+  (not @a.room.is_deserted() and not @have_same_totals())
+    or (@gathered() is some(next) and not next.have_same_totals())
+}
+
+spec fn Twins.house_dances_alike(self) -> Bool {
+  (@a.room.is_deserted() or @have_same_house_steps())
+    and if @gathered() is some(next) { next.have_same_house_steps() } else { true }
 }
 
 // Whatever anyone does, the guest is told the same in both rooms, and the rooms go on differing
 // only in the other dirt. The exception is the act that ends a dance, if its totals differ.
+// A person's steps are acts, so they're the same in both rooms. The house's have to be too.
 pub proof fn dirt_stays_hidden(twins: Twins, act: Act) {
   (a, b) = (twins.a.after(act, twins.cue), twins.b.after(act, twins.b_cue()))
 
   require twins.differ_only_in_other_dirt(), twins.have_said_the_same()
   require a?.room.gives_only(twins.guest, twins.tool) != false
+  require act is not :advance or twins.house_dances_alike()
 
   claim look_alike(a, b, twins.tool)
   claim say_the_same(a, b, twins.guest) or (act is :advance and twins.end_with_different_totals())
@@ -69,6 +101,9 @@ pub proof fn dirt_stays_hidden(twins: Twins, act: Act) {
     advance_hides_dirt(twins)
   } else if act is :join(newcomer, wish) {
     joining_hides_dirt(twins, newcomer, wish)
+  } else if act is :invite(_, _) | :dismiss(_) {
+    views_hide_dirt(twins.a.room, twins.b.room, twins.guest, twins.tool)
+    house_seats_ignore_game(twins.a, twins.b, act, twins.cue, twins.b_cue(), twins.guest)
   } else {
     commands_hide_dirt(twins, act)
   }
@@ -92,7 +127,7 @@ proof fn commands_hide_dirt(twins: Twins, act: Act) {
   (a, b) = (twins.a.after(act, twins.cue), twins.b.after(act, twins.b_cue()))
 
   require twins.differ_only_in_other_dirt(), twins.have_said_the_same()
-  require act is not :advance | :join(_, _)
+  require act is not :advance | :join(_, _) | :invite(_, _) | :dismiss(_)
 
   claim look_alike(a, b, twins.tool)
   claim say_the_same(a, b, twins.guest) by { cases act }
@@ -123,7 +158,7 @@ proof fn beat_hides_dirt(twins: Twins) {
 
   require twins.a.room.owes_a_beat(twins.cue.now), twins.b.room.owes_a_beat(twins.cue.now)
 
-  require twins.differ_only_in_other_dirt()
+  require twins.differ_only_in_other_dirt(), twins.have_same_house_steps()
 
   claim look_alike(a, b, twins.tool) and a?.room.gives_only(twins.guest, twins.tool) != false
   claim if twins.have_said_the_same() and twins.have_same_totals() {
@@ -131,7 +166,11 @@ proof fn beat_hides_dirt(twins: Twins) {
   }
 
   if (a, b, twins.a.room.game, twins.b.room.game) is (some(x), some(y), some(one), some(another)) {
-    game.beats_hide_dirt(one, another, twins.tool)
+    (house, chance) = (twins.a.room.house, twins.cue.chance)
+    game.house_tells_only_steps(one, another, house, chance, twins.tool)
+    if (one.after_house(house, chance), another.after_house(house, chance)) is (some(p), some(q)) {
+      game.beats_hide_dirt(p, q, twins.tool)
+    }
 
     // If this beat is the last, its games are the ones whose totals are compared.
     unfold finished_game(twins.a.room, twins.a.mail, twins.cue)
@@ -144,7 +183,7 @@ proof fn due_beats_hide_dirt(twins: Twins) {
   a = after_beats(twins.a.room, twins.a.mail, twins.cue)
   b = after_beats(twins.b.room, twins.b.mail, twins.b_cue())
 
-  require twins.differ_only_in_other_dirt()
+  require twins.differ_only_in_other_dirt(), twins.have_same_house_steps()
   decreases twins.a.room.beats_left()
 
   claim look_alike(a, b, twins.tool)
@@ -168,9 +207,8 @@ proof fn gathering_hides_dirt(twins: Twins) {
   require twins.differ_only_in_other_dirt(), twins.a.room.game is none
 
   claim look_alike(a, b, twins.tool)
-  claim if twins.have_said_the_same() and a?.room.gives_only(twins.guest, twins.tool) != false {
-    say_the_same(a, b, twins.guest)
-  }
+  claim a?.room.gives_only(twins.guest, twins.tool) != false
+  claim if twins.have_said_the_same() { say_the_same(a, b, twins.guest) }
 
   if (a, b) is (some(x), some(y)) {
     room = twins.a.room
@@ -198,6 +236,7 @@ proof fn advance_hides_dirt(twins: Twins) {
 
   require twins.differ_only_in_other_dirt(), twins.have_said_the_same()
   require a?.room.gives_only(twins.guest, twins.tool) != false
+  require twins.house_dances_alike()
 
   claim look_alike(a, b, twins.tool)
   claim say_the_same(a, b, twins.guest) or twins.end_with_different_totals()
@@ -215,9 +254,12 @@ proof fn advance_hides_dirt(twins: Twins) {
       and twins.b.after_dancing(twins.b_cue()) is some(y)
       and x.room.game is none {
     gathering_hides_dirt(Twins { ..twins, a: x, b: y })
+  }
 
-    // With no dance under way, gathering is the last stage in both rooms.
-    prove a is none or identical(a, after_gathering(x.room, x.mail, twins.cue))
-    prove b is none or identical(b, after_gathering(y.room, y.mail, twins.b_cue()))
+  if twins.gathered() is some(next) {
+    // With no dance under way, the opening beats are the last stage in both rooms.
+    prove a is none or identical(a, after_beats(next.a.room, next.a.mail, twins.cue))
+    prove b is none or identical(b, after_beats(next.b.room, next.b.mail, twins.b_cue()))
+    due_beats_hide_dirt(next)
   }
 }

@@ -75,7 +75,9 @@ spec fn World.after_dancing(self, cue: Cue) -> World? {
 
 spec fn World.after_advancing(self, cue: Cue) -> World? {
   next = try @after_dancing(cue)
-  if next.room.game is none { after_gathering(next.room, next.mail, cue) } else { next }
+  if next.room.game is not none { return next }
+  gathered = try after_gathering(next.room, next.mail, cue)
+  after_beats(gathered.room, gathered.mail, cue)
 }
 
 proof fn advances_in_stages(world: World, cue: Cue) {
@@ -85,6 +87,7 @@ proof fn advances_in_stages(world: World, cue: Cue) {
 
   unfold Room.advance
   cases world.room.is_deserted()
+  cases world.after_dancing(cue)?.room.game is none
 }
 
 spec fn say_the_same(a: World?, b: World?, guest: GuestId) -> Bool {

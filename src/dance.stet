@@ -252,6 +252,17 @@ pub fn Dance.play_beat(edit self) -> List<Report> {
       ]
   }
 
+  // A couple remembers only the bumps that the news reports.
+  claim every at, before in old @couples {
+    bumped = if (result[at].call, result[at].outcome) is (:step(step), :bumped) {
+      some(step)
+    } else {
+      none
+    }
+
+    @couples[at].bumps == [before.bumps[1], before.bumps[2], bumped]
+  }
+
   // No choice is carried over to the next beat.
   claim every couple in @couples {
     couple.leader_choice is none and couple.follower_choice is none

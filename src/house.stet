@@ -30,8 +30,24 @@ fn Outlook.landing(self, from: Pose, step: Step) -> Pose? {
   if @others.any(other => other.overlaps(to)) { none } else { to }
 }
 
+// A third step ranks 2 if it's clear and completes a new figure, 1 for a repeat, and otherwise 0.
+spec fn Outlook.rank(self, step: Step) -> Int {
+  [some(first), some(second)] = @card.this_bar() else return 0
+  figure = figure_of(first, second, step) else return 0
+  to = @pose.after(step) else return 0
+  if any other in @others { other.overlaps(to) } { return 0 }
+  if @card.figures().has(figure) { 1 } else { 2 }
+}
+
 // This ignores dirt, bumps and chance, so that a partner can foresee it.
 fn Outlook.third_step(self) -> Step {
+  claim if @rank(result) == 0 { result is :hold }
+  claim every step: Step {
+    @rank(step) == 0
+      or @rank(step) < @rank(result)
+      or (@rank(step) == @rank(result) and Int(result) <= Int(step))
+  }
+
   [some(first), some(second)] = @card.this_bar() else return :hold
   made = @card.figures()
   endings = Step.all.filter(step => {

@@ -231,6 +231,8 @@ fn Room.is_ready(self, seat: Seat) -> Bool {
 }
 
 fn Room.ready_teams(self) -> List<Team> {
+  claim every seat: Seat { result.has(seat.team) == @is_in_ready_couple(seat) }
+
   Team.all.filter(team => Tool.all.all(tool => @is_ready(Seat { team, tool })))
 }
 
@@ -245,6 +247,10 @@ spec fn Room.is_waiting(self, now: MonotonicTime) -> Bool {
   @game is some(game)
     and not @is_due(now)
     and any seat, _ in @members { game.dance.is_turn_of(seat) }
+}
+
+spec fn Room.has_person_ready(self) -> Bool {
+  any seat, member in @members { member.is_ready and @is_ready(seat.partner()) }
 }
 
 spec fn Room.beats_left(self) -> Int {
@@ -267,6 +273,12 @@ pub fn Room.advance(edit self, edit mail: Mail, cue: Cue) {
   claim if @game is not none and not (old self).is_waiting(cue.now) {
     @deadline == cue.now + cue.beat_time
   }
+
+  // The house keeps nobody waiting, and has no dance or last call without a person.
+  claim @game is none or @is_waiting(cue.now)
+  claim if @game is none and @deadline is not none { @has_person_ready() }
+  claim before Room.start_dance(room, _, _) { room.has_person_ready() }
+  claim before Room.play_beat(room, _, _) { not room.is_deserted() }
 
   // It's given up only when its dancers have all gone.
   claim before Room.abandon_dance {
@@ -293,6 +305,7 @@ fn Room.is_time_for_beat(self, now: MonotonicTime) -> Bool {
 fn Room.play_beats(edit self, edit mail: Mail, cue: Cue) {
   claim terminates
   claim not @is_time_for_beat(cue.now)
+  claim before Room.play_beat(room, _, _) { (old self).is_deserted() or not room.is_deserted() }
   claim identical(after_beats(old self, old mail, cue), some(World { room: self, mail }))
   claim if (old self).is_time_for_beat(cue.now) {
     @beats_left() < (old self).beats_left()
@@ -303,6 +316,7 @@ fn Room.play_beats(edit self, edit mail: Mail, cue: Cue) {
 
   while @is_time_for_beat(cue.now) {
     decreases @beats_left()
+    invariant (old self).is_deserted() or not @is_deserted()
     invariant identical(after_beats(self, mail, cue), after_beats(old self, old mail, cue))
     invariant (identical(self, old self) and mail == old mail)
       or ((old self).is_time_for_beat(cue.now)
@@ -313,20 +327,26 @@ fn Room.play_beats(edit self, edit mail: Mail, cue: Cue) {
   }
 }
 
-pub fn Room.can_dance(self) -> Bool { @ready_teams().size >= 2 and @people_in_ready_couples() > 0 }
+pub fn Room.can_dance(self) -> Bool {
+  claim result == (@ready_teams().size >= 2 and @has_person_ready())
 
-fn Room.people_in_ready_couples(self) -> Int {
-  @members.count((seat, _) => @is_ready(seat) and @is_ready(seat.partner()))
+  @ready_teams().size >= 2 and @members.any((seat, _) => @is_in_ready_couple(seat))
+}
+
+fn Room.is_in_ready_couple(self, seat: Seat) -> Bool {
+  @is_ready(seat) and @is_ready(seat.partner())
 }
 
 fn Room.gather(edit self, edit mail: Mail, cue: Cue) {
+  claim if old @game is none { not @is_deserted() }
+
   if not @can_dance() {
     if @deadline is not none {
       @announce(edit mail, "The dance is put off until two couples are ready.\n")
     }
 
     @deadline = none
-  } else if @people_in_ready_couples() == @members.size or @is_due(cue.now) {
+  } else if @members.all((seat, _) => @is_in_ready_couple(seat)) or @is_due(cue.now) {
     @start_dance(edit mail, cue)
   } else if @deadline is none {
     @deadline = cue.now + last_call
@@ -376,6 +396,7 @@ fn no_longer_ready(take members: Map<Seat, Member>, teams: [Team]) -> Map<Seat, 
 fn Room.play_beat(edit self, edit mail: Mail, cue: Cue) {
   claim @beats_left() == (old self).beats_left() - 1
   claim identical(@members, old @members)
+  claim (old self).is_deserted() or not @is_deserted()
   claim every seat, _ in @members {
     if @game is none or @is_dancing(seat) { @view(seat) returns _ }
   }

@@ -51,13 +51,17 @@ spec fn Twins.have_same_totals(self) -> Bool {
   have_same_totals(finished_game(@a.room, @a.mail, @cue), finished_game(@b.room, @b.mail, @b_cue()))
 }
 
+spec fn Twins.house_agrees_on_this_beat(self) -> Bool {
+  (some(one), some(another)) = (@a.room.game, @b.room.game) else return true
+  one.has_same_house_steps(another, @a.room.house, @cue.chance)
+}
+
 // Whether the house chooses the same steps in both rooms, on each of the beats that are due now.
 spec fn Twins.have_same_house_steps(self) -> Bool {
   decreases @a.room.beats_left()
 
   if not @a.room.owes_a_beat(@cue.now) { return true }
-  (some(one), some(another)) = (@a.room.game, @b.room.game) else return true
-  if not one.has_same_house_steps(another, @a.room.house, @cue.chance) { return false }
+  if not @house_agrees_on_this_beat() { return false }
   a = after_beat(@a.room, @a.mail, @cue) else return true
   b = after_beat(@b.room, @b.mail, @b_cue()) else return true
   Twins { ..self, a, b }.have_same_house_steps()
@@ -158,7 +162,7 @@ proof fn beat_hides_dirt(twins: Twins) {
 
   require twins.a.room.owes_a_beat(twins.cue.now), twins.b.room.owes_a_beat(twins.cue.now)
 
-  require twins.differ_only_in_other_dirt(), twins.have_same_house_steps()
+  require twins.differ_only_in_other_dirt(), twins.house_agrees_on_this_beat()
 
   claim look_alike(a, b, twins.tool) and a?.room.gives_only(twins.guest, twins.tool) != false
   claim if twins.have_said_the_same() and twins.have_same_totals() {

@@ -56,6 +56,8 @@ spec fn Room.owes_a_beat(self, now: MonotonicTime) -> Bool {
 spec fn after_beats(room: Room, mail: Mail, cue: Cue) -> World? {
   decreases room.beats_left()
 
+  claim if result is some(last) { identical(last.room.house, room.house) }
+
   if not room.owes_a_beat(cue.now) { return World { room, mail } }
   next = try after_beat(room, mail, cue)
   after_beats(next.room, next.mail, cue)

@@ -190,18 +190,7 @@ pub fn Dance.choose_all(edit self, choices: [(Seat, Step)]) {
     }
   }
 
-  for at, (chooser, step) in choices {
-    invariant @leader == old @leader and @beats_played == old @beats_played
-    invariant every seat: Seat {
-      if choices[..at].any(choice => choice.0 == seat) {
-        not @is_turn_of(seat)
-      } else {
-        @has_same_choice(old self, seat)
-      }
-    }
-
-    _ = @choose(chooser, step)
-  }
+  for (chooser, step) in choices { _ = @choose(chooser, step) }
 }
 
 // What one couple did on a beat.

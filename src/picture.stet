@@ -54,5 +54,4 @@ pub proof fn pictures_hide_choices(a: Dance, b: Dance, floor: Floor, tool: Tool)
   claim draw(a, floor, tool) == draw(b, floor, tool)
 
   prove every spot: Spot { dancer_on(a, spot) == dancer_on(b, spot) }
-  prove places(a) == places(b)
 }

@@ -71,7 +71,6 @@ proof fn views_hide_choices(a: Room, b: Room, guest: GuestId) {
   claim if a.seat_of(guest) is some(seat) { a.view(seat) == b.view(seat) }
 
   if (a.game, b.game) is (some(one), some(another)) {
-    dance.only_choices_differ(one.dance, another.dance)
     if a.seat_of(guest) is some(seat) and a.is_dancing(seat) {
       game.screens_hide_choices(one, another, seat)
     }

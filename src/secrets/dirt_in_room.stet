@@ -151,8 +151,8 @@ proof fn joining_hides_dirt(twins: Twins, newcomer: GuestId, wish: Wish) {
   claim say_the_same(a, b, twins.guest)
 
   unfold Room.join
-  prove twins.a.room.free_seat(wish) == twins.b.room.free_seat(wish)
   views_hide_dirt(twins.a.room, twins.b.room, twins.guest, twins.tool)
+  prove twins.a.room.free_seat(wish) == twins.b.room.free_seat(wish)
   if a is some(x) and b is some(y) { views_hide_dirt(x.room, y.room, twins.guest, twins.tool) }
 }
 
@@ -178,7 +178,7 @@ proof fn beat_hides_dirt(twins: Twins) {
 
     // If this beat is the last, its games are the ones whose totals are compared.
     unfold finished_game(twins.a.room, twins.a.mail, twins.cue)
-    unfold finished_game(twins.b.room, twins.b.mail, twins.b_cue())
+    unfold finished_game(twins.b.room, twins.b.mail, twins.b_cue())  // The twin is no different.
     views_hide_dirt(x.room, y.room, twins.guest, twins.tool)
   }
 }
@@ -216,7 +216,6 @@ proof fn gathering_hides_dirt(twins: Twins) {
 
   if (a, b) is (some(x), some(y)) {
     room = twins.a.room
-    prove identical(room, twins.b.room)
     if x.room.game is not none {
       game.new_games_look_alike(
         room.ready_teams(),
@@ -228,9 +227,6 @@ proof fn gathering_hides_dirt(twins: Twins) {
     }
 
     prove identical(x.room.members, y.room.members)
-    prove x.room.game?.dance == y.room.game?.dance
-    prove room.seat_of(twins.guest) == twins.b.room.seat_of(twins.guest)
-    cases x.room.game is none
     views_hide_dirt(x.room, y.room, twins.guest, twins.tool)
   }
 }
@@ -263,6 +259,8 @@ proof fn advance_hides_dirt(twins: Twins) {
   if twins.gathered() is some(next) {
     // With no dance under way, the opening beats are the last stage in both rooms.
     prove a is none or identical(a, after_beats(next.a.room, next.a.mail, twins.cue))
+
+    // The twin is no different.
     prove b is none or identical(b, after_beats(next.b.room, next.b.mail, twins.b_cue()))
     due_beats_hide_dirt(next)
   }

@@ -21,8 +21,6 @@ pub proof fn house_never_cheats(a: Game, b: Game, seat: Seat, chance: u64) {
 
   claim a.house_step(seat, chance) == b.house_step(seat, chance)
 
-  prove picture.sight(a.floor, seat.tool) == picture.sight(b.floor, seat.tool)
-  prove a.dance.couples.map(each => each.pose) == b.dance.couples.map(each => each.pose)
   prove a.outlook(seat) == b.outlook(seat)
 }
 

@@ -53,6 +53,7 @@ pub proof fn house_ignores_other_dirt(twins: Twins) {
 
   prove twins.a.room.is_deserted() == twins.b.room.is_deserted()
 
+  // First come the beats that are due, and then the opening of any new dance.
   due_steps_ignore_other_dirt(twins)
   due_beats_hide_dirt(twins)
   if twins.a.after_dancing(twins.cue) is some(x)

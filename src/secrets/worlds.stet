@@ -88,8 +88,6 @@ proof fn advances_in_stages(world: World, cue: Cue) {
   }
 
   unfold Room.advance
-  cases world.room.is_deserted()
-  cases world.after_dancing(cue)?.room.game is none
 }
 
 spec fn say_the_same(a: World?, b: World?, guest: GuestId) -> Bool {

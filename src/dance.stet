@@ -190,6 +190,8 @@ pub fn Dance.choose_all(edit self, choices: [(Seat, Step)]) {
     }
   }
 
+  claim before Dance.choose(_, seat, chosen) { choices.has((seat, chosen)) }
+
   for (chooser, step) in choices { _ = @choose(chooser, step) }
 }
 

@@ -39,6 +39,8 @@ pub fn Game.choose_for_house(edit self, seats: Set<Seat>, chance: u64) {
     (seats.has(seat) and (old @dance).is_turn_of(seat)) or @dance.has_same_choice(old @dance, seat)
   }
 
+  claim before Dance.choose_all(_, choices) { choices == (old self).house_steps(seats, chance) }
+
   @dance.choose_all(@house_steps(seats, chance))
 }
 
@@ -46,6 +48,8 @@ pub fn Game.house_steps(self, seats: Set<Seat>, chance: u64) -> List<(Seat, Step
   claim every seat: Seat {
     result.any(choice => choice.0 == seat) == (seats.has(seat) and @dance.is_turn_of(seat))
   }
+
+  claim every choice in result { choice.1 == @house_step(choice.0, chance) }
 
   @dance.awaited_of(seats).map(seat => (seat, @house_step(seat, chance)))
 }

@@ -24,7 +24,8 @@ claim never uses Square.is_muddied_by except [scores.judge]
 // method can't give away a secret by drawing a partner's view, or by trying a beat on a copy.
 claim never uses Room.show except [Hall.look, Room.join, Room.advance, Room.abandon_dance]
 claim never uses Dance.play_beat except [Room.advance]
-claim never uses Dance.choose except [Room.choose, Game.choose_for_house]
+claim never uses Dance.choose except [Room.choose, Dance.choose_all]
+claim never uses Dance.choose_all except [Game.choose_for_house]
 claim never uses Game.house_steps except [Game.choose_for_house]
 claim never uses Game.choose_for_house except [Room.advance]
 claim never uses Room.advance except [Hall.advance]

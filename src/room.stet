@@ -339,6 +339,7 @@ fn Room.is_in_ready_couple(self, seat: Seat) -> Bool {
 
 fn Room.gather(edit self, edit mail: Mail, cue: Cue) {
   claim if old @game is none { not @is_deserted() }
+  claim if @game is none and @deadline is not none { @has_person_ready() }
 
   if not @can_dance() {
     if @deadline is not none {

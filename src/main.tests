@@ -784,6 +784,8 @@ fn evening(take dealer: Dealer, steps_seed: u64) -> Transcripts {
       all.say("c broom", "leave\njoin c mop\nlook\n")
       all.play_until(edit rng, four, "The music ends.", 1)
 
+      // An aside may have invited the house, whose steps would rightly differ with the dirt.
+      all.say("a broom", "dismiss\n")
       for player in four { all.say(player, "look\nready\n") }
       all.say("onlooker", "join\nlook\n")
       all.play_until(edit rng, four[..] + ["onlooker"], "The music ends.", 2)
@@ -812,8 +814,7 @@ fn without_totals(heard: Str) -> List<Text> {
   lines
 }
 
-test "all evening, only the totals depend on dirt that a player mustn't see" (steps_seed: u64)
-    with scenarios {
+fn expect_only_totals_to_differ(steps_seed: u64) {
   original = evening(Dealer { dust: 1, spills: 2 }, steps_seed)
   new_dust = evening(Dealer { dust: 3, spills: 2 }, steps_seed)
   new_spills = evening(Dealer { dust: 1, spills: 4 }, steps_seed)
@@ -825,6 +826,15 @@ test "all evening, only the totals depend on dirt that a player mustn't see" (st
 
   expect original.heard["a mop"].contains("A misses the beat.")
   expect original.heard["onlooker"].contains("A dance is under way.")
+}
+
+test "all evening, only the totals depend on dirt that a player mustn't see" (steps_seed: u64)
+    with scenarios {
+  expect_only_totals_to_differ(steps_seed)
+}
+
+test "that's so too on an evening when the house is invited between dances" with scenarios {
+  expect_only_totals_to_differ(128)
 }
 
 // `chooser` picks a third step. The others then do all that they can, short of ending the beat.

@@ -238,8 +238,30 @@ test "whatever the players did, the music ends if they all go quiet" (events: Li
   var mail = Mail.new()
   var room = ready_room(edit mail, each(4..=6))
   elapsed = room.go_through(edit mail, events)
-  for round in 1..=37 { room.advance(edit mail, after(elapsed + 30s * round)) }
+
+  // A couple that's sitting out may be down for the next dance, against a house couple.
+  dances = if room.game is not none and room.can_dance() { 2 } else { 1 }
+  for round in 1..=37 * dances { room.advance(edit mail, after(elapsed + 30s * round)) }
   expect room.game is none and room.deadline is none
+}
+
+test "an onlooker who is ready gets the next dance with the house, and then the music ends" {
+  var mail = Mail.new()
+  var room = ready_room(edit mail, 1)
+  (first, second) = (seat_shown_as("A"), seat_shown_as("C"))
+  _ = room.go_through(edit mail, [
+    :invite(first, none),
+    :join(Wish {}),
+    :invite(second, none),
+    :ready(second),
+  ])
+  for round in 1..=200 { room.advance(edit mail, after(30s * round)) }
+  expect mail.text_for(0).lines().filter(line => line.starts_with("The music")) == [
+    "The music starts for A and B. The brooms lead.",
+    "The music ends.",
+    "The music starts for B and C. The mops lead.",
+    "The music ends.",
+  ]
 }
 
 test "whatever the players did, a room truly says if a dance is coming" (events: List<Event>) {

@@ -1,10 +1,12 @@
 # Notes
 
 ## Open questions about the spec
-- **May a newcomer take a house dancer's seat?** Taken as no. So one player who invites five house
-  dancers fills a room, even `ballroom`, and others have to pick another.
-- **May someone who isn't ready dismiss house dancers during a last call?** Taken as yes, since anyone
-  seated may. So a stranger can put off a dance that needs the house, as often as they like.
+- **May someone who left a dance cut back in with the other tool?** The ticket doesn't rule it out, but
+  they'd see both kinds of dirt on one floor. Taken as no, by rule 4. Until that dance is over, `join`
+  passes over those seats for that connection. A new connection counts as a new person.
+- **Should cutting in during a dance be limited?** Taken as no. So a stranger can empty a house dancer's
+  seat by cutting in and leaving. With a second connection to invite a stand-in, they can do it again
+  and again, and fill the dancers' screens.
 
 ## Rules that must always hold
 1. My partner and I finish every beat on neighboring squares, or we both stay where we were.
@@ -24,6 +26,9 @@
     shown, and on chance that's unrelated to the dirt.
 13. Dancing with the house, I learn no more than I would from people who chose the same steps.
 14. The house never keeps anyone waiting, and never dances or keeps a room open without a person.
+15. A person never loses their seat to a newcomer.
+16. Once I've cut in, the house never chooses a step for me.
+17. Cutting in never changes a beat's deadline.
 
 ## Other rules that a player would notice
 
@@ -36,8 +41,9 @@
   the room is told what each chose. Only the step is secret, and not that someone has chosen.
 - Diagonal squares aren't neighbors. Partners always share a side.
 - One person may hold two connections, and so see both kinds of dirt. The server can't tell.
-- Comings and goings aren't limited. A stranger can fill the screens of players who are waiting, though
-  not of dancers. The remedy is another room.
+- Comings and goings aren't limited. A stranger can fill the screens of players who are waiting. The
+  remedy is another room.
+- Anyone seated may dismiss house dancers during a last call, and so put it off. The remedy is the same.
 - Waiting counts as silence. It runs from the latest of when a player connected, their last whole line
   (even a blank or mistyped one), and the start of a dance that they're in. Nothing else restarts it.
 - After 25 minutes of each silence the player alone is warned, once, seated or not. Five minutes after
@@ -61,6 +67,16 @@
 - On those beats it won't play a step on which its couple bumped in the last three, even before it
   stood in. Only another couple makes a bump, and a wall or a stumble doesn't.
 
+### Cutting in
+- `join` gives a house dancer's seat, a stand-in's included, only if no open, empty seat fits the request.
+  It prefers one whose partner is a person, then the earliest letter, and then the broom.
+- The others hear that the house dancer has left, and then that the newcomer has arrived. If the
+  newcomer leaves, the seat is empty.
+- A newcomer isn't ready until they say so, and a last call that needed their couple is put off. Their
+  first view doesn't speak of that last call.
+- In a dance, the newcomer plays from the current beat, and the couple keeps its squares, figures and
+  points. A step that a person chose before leaving still stands.
+
 ### The rest
 - The floor is 8 by 8, with 20 dusty squares and 14 spills. They're dealt apart, so a square may have
   both, and none is under a couple at the start.
@@ -72,9 +88,9 @@
 - A beat is played as soon as everyone with a say has chosen, or when its time is up. A couple whose
   step is missing stays put.
 - A choice is final, and counts for the beat on which it arrives. One that's out of turn is refused.
-- Nobody waits for a dancer who has left. Their seat stays closed to people until the dance is over,
-  even to them, and their couple stays on the floor and is scored. If no person is left in the dance,
-  there's no score.
+- Nobody waits for a dancer who has left. While their seat is empty, it's closed to people until the
+  dance is over, even to them. Their couple stays on the floor and is scored. If no person is left in
+  the dance, there's no score.
 - Someone who sits out hears the steps and the scores, but sees no dirt. Dancers aren't told when
   onlookers come and go.
 - A connection is closed after a line of over 256 bytes, or a minute in which it reads none of the

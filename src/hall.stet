@@ -136,6 +136,7 @@ fn Hall.join(edit self, edit mail: Mail, guest: GuestId, name: Str, wish: Wish) 
   if @guests.at(guest).place is not none { fail Refusal.already_seated }
   seat = @rooms.get_or_insert(name, Room.new(name)).join(edit mail, guest, wish)
   @guests.at_to_edit(guest).place = Place { room: name, seat }
+  @advance(edit mail, name)
 }
 
 fn Hall.leave(edit self, edit mail: Mail, guest: GuestId, place: Place) {

@@ -296,7 +296,7 @@ test "players who join and invite at once never share a seat with the house" wit
   with_server(() => {
     replies = simulate(only: [], () => tasks.map(four, player => send(player, "join\ninvite\n")))
     seated = replies.filter_map(reply => reply.cut_text("You are ").1?.cut_text(" in ").0)
-    expect seated.size + replies.count(reply => reply.contains("! No such seat is free.")) == 4
+    expect seated.size == 4
 
     first = replies.find_where(reply => reply.contains("You are ")) else panic("nobody has a seat")
     _ = receive(four[first])
@@ -409,6 +409,103 @@ test "an onlooker may invite a partner for the next dance, and the dancers aren'
     expect send("cy", "invite\n") == arrivals(["C's mop"])
     expect receive("a mop") == ""
     expect dance_beat(0, ["e", "w"]).contains("\nA glides east.\nB glides west.\nBar 1")
+  })
+}
+
+const no_seat = "! No such seat is free. Ask for another, or another room.\n"
+
+// Ann is A's broom, and the house has A's mop and both of B's seats.
+fn with_ann_and_house(scenario: fn()) {
+  with_server(() => {
+    for line in ["join\n", "invite\n"] { _ = send("ann", line) }
+    scenario()
+  })
+}
+
+// Connects, and returns the reply to a first line.
+fn walk_in(player: Str, line: Str) -> Text {
+  expect receive(player) == help.welcome
+  send(player, line)
+}
+
+fn giving_way(seat: Str) -> Text { "{seat} (house) has left.\n{seat} has arrived.\n" }
+
+test "a newcomer takes a house dancer's seat, keeps it, and leaves it empty" with scenarios {
+  with_ann_and_house(() => {
+    expect walk_in("bob", "join a\n")
+      == "You are A's mop in ballroom.\n"
+        + "Here: A's broom, A's mop, B's broom (house), B's mop (house).\n"
+        + "A dance needs two couples who are ready.\n> Say ready to be in the next dance.\n"
+    expect receive("ann") == giving_way("A's mop")
+    expect walk_in("cy", "join a\n") == no_seat
+
+    _ = send("bob", "leave\n")
+    expect receive("ann") == "A's mop has left.\n"
+    expect send("ann", "look\n").starts_with("Here: A's broom, B's broom (house), B's mop (house).")
+  })
+}
+
+test "newcomers get the empty seats first, and then the house's" with scenarios {
+  with_ann_and_house(() => {
+    for seat in ["C's broom", "C's mop", "A's mop", "B's broom", "B's mop"] {
+      expect walk_in(seat, "join\n").starts_with("You are {seat} in ballroom.\n")
+    }
+
+    expect walk_in("last", "join\n") == no_seat
+  })
+}
+
+test "a newcomer gets a house seat that fits, and beside a person if there's one" with scenarios {
+  with_ann_and_house(() => {
+    _ = send("ann", "invite c\n")
+    expect walk_in("bob", "join c mop\n").starts_with("You are C's mop")
+    expect walk_in("cy", "join broom\n").starts_with("You are C's broom")
+    expect walk_in("di", "join\n").starts_with("You are A's mop")
+  })
+}
+
+test "six who cut in at once get the house's five seats, and not the person's" with scenarios {
+  with_ann_and_house(() => {
+    _ = send("ann", "invite c\n")
+    replies = simulate(only: [], () => tasks.map_index(6, i => send("player-{i}", "join\n")))
+    expect replies.count(reply => reply.contains(no_seat)) == 1
+
+    seats = ["A's mop", "B's broom", "B's mop", "C's broom", "C's mop"]
+    for seat in seats {
+      expect replies.count(reply => reply.contains("You are {seat} in")) == 1
+    }
+
+    expect receive("ann") == seats.map(seat => giving_way(seat)).join("")
+  })
+}
+
+const last_call = "Last call! The couples who are ready start in 30s.\n"
+const put_off = "The dance is put off until two couples are ready.\n"
+
+test "cutting in puts off a last call that needed the couple" with scenarios {
+  with_ann_and_house(() => {
+    expect walk_in("bob", "join\n").starts_with("You are C's broom")
+    _ = receive("ann")
+    expect send("ann", "ready\n").ends_with(last_call) and receive("bob").ends_with(last_call)
+
+    reply = walk_in("cy", "join b\n")
+    expect reply.starts_with("You are B's broom") and reply.ends_with(put_off)
+    expect not reply.contains("Last call!")
+    wait(1m)
+    for player in ["ann", "bob"] { expect receive(player) == giving_way("B's broom") + put_off }
+    expect send("cy", "ready\n") == "B's broom is ready.\n" + last_call
+  })
+}
+
+test "a last call that didn't need the newcomer's couple ends on time" with scenarios {
+  with_ann_and_house(() => {
+    for line in ["join\n", "invite\n"] { _ = send("bob", line) }
+    _ = send("ann", "ready\n")
+    start = Clock.monotonic()
+    sleep_until(start + 20s)
+    expect walk_in("cy", "join c\n").contains("Last call!")
+    expect heard_until("cy", start + 29s) == ""
+    expect heard_until("cy", start + 31s).starts_with("The music starts for A and B.")
   })
 }
 

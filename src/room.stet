@@ -101,7 +101,9 @@ pub fn Room.join(edit self, edit mail: Mail, guest: GuestId, wish: Wish) -> Seat
   claim if succeeds { wish.allows(result) and (old self).is_open(result) }
   claim if succeeds { @seat_of(guest) == result }
 
-  seat = @free_seat(wish) else fail Refusal.no_seat
+  seat = @free_seat(wish) else @house_seat(wish) else fail Refusal.no_seat
+  if @house.has(seat) { @tell_of(edit mail, seat, "(house) has left") }
+  @house.swap_remove(seat)
   @tell_of(edit mail, seat, "has arrived")
   @members[seat] = Member { guest }
   @show(edit mail, seat, "You are {seat.title()} in {@name}.\n")
@@ -114,6 +116,13 @@ fn Room.free_seat(self, wish: Wish) -> Seat? {
   free =
     all_seats().filter(seat => wish.allows(seat) and not @is_taken(seat) and not @is_dancing(seat))
   free.first_where(seat => @is_taken(seat.partner())) else free.first()
+}
+
+// Prefers a seat whose partner is a person.
+fn Room.house_seat(self, wish: Wish) -> Seat? {
+  offered =
+    all_seats().filter(seat => wish.allows(seat) and @house.has(seat) and not @is_dancing(seat))
+  offered.first_where(seat => @members.has(seat.partner())) else offered.first()
 }
 
 pub fn Room.leave(edit self, edit mail: Mail, seat: Seat) {
@@ -210,7 +219,7 @@ fn Room.roll_call(self, seat: Seat, is_under_way: Bool) -> Text {
   names = present.map(each => each.title() + @badge(each))
   status = if is_under_way {
     "A dance is under way."
-  } else if @deadline is not none {
+  } else if @deadline is not none and @can_dance() {  // A newcomer may have just put it off.
     "Last call! The couples who are ready start within {last_call}."
   } else {
     "A dance needs two couples who are ready."

@@ -178,13 +178,32 @@ test invited_by {
   "A a B C c" => "There's no seat to fill."
 }
 
-test "a newcomer completes a house dancer's couple, and never takes its seat" {
+test "a newcomer completes a house dancer's couple, and takes its seat only if no other fits" {
   var room = room_of("b C"), mail = Mail.new()
   room.invite(edit mail, seat_shown_as("C"), :c)
   room.invite(edit mail, seat_shown_as("C"), :b)
   room.leave(edit mail, seat_shown_as("C"))
-  expect room.join(edit mail, GuestId(9), Wish { team: :b }) fails :no_seat
+  expect room.join(edit mail, GuestId(8), Wish { team: :b }) == seat_shown_as("B")
   expect room.join(edit mail, GuestId(9), Wish {}) == seat_shown_as("C")
+}
+
+// The house has every seat that these people don't. Returns the seats that newcomers get, in turn.
+fn cut_in_on(people: Str) -> Text {
+  var room = room_of(people), mail = Mail.new()
+  room.house = Set.of(all_seats().filter(seat => not room.members.has(seat)))
+  var taken = List<Text>()
+  for guest in room.members.size..6 {
+    taken.push(room.join(edit mail, GuestId(guest), Wish {}).symbol())
+  }
+
+  taken.join(" ")
+}
+
+test cut_in_on {
+  "A"     => "a B b C c"
+  "c"     => "C A a B b"
+  "c B"   => "b C A a"
+  "B b C" => "c A a"
 }
 
 test "the house has no last call once the only ready person has gone" {

@@ -379,7 +379,7 @@ test "a stand-in plays from the current beat, unless the leaver had chosen" with
     news = send("b mop", "w\n")
     expect news.contains("B glides west.") and not news.contains("misses the beat")
     if has_chosen { expect news.contains("A holds still.") }
-    expect send("cy", "join a mop\n").contains("! No such seat is free.")
+    expect send("cy", "join a mop\n").contains("You are A's mop in ballroom.\n")
   })
 }
 
@@ -506,6 +506,79 @@ test "a last call that didn't need the newcomer's couple ends on time" with scen
     expect walk_in("cy", "join c\n").contains("Last call!")
     expect heard_until("cy", start + 29s) == ""
     expect heard_until("cy", start + 31s).starts_with("The music starts for A and B.")
+  })
+}
+
+test "a newcomer dances on from the current beat, and the choice is theirs" with scenarios {
+  with_ann_and_house(() => {
+    for line in ["ready\n", "e\n"] { _ = send("ann", line) }
+    view = walk_in("bob", "join a mop\n")
+    expect view.starts_with("You are A's mop in ballroom.\nBar 1 of 12, third beat.\n+--")
+    expect view.contains("choose in secret") and view.has('~') and not view.has('*')
+    expect receive("ann") == giving_way("A's mop")
+    expect dancers_in(view) == dancers_in(send("ann", "look\n"))
+
+    expect send("ann", "hold\n") == "You choose hold.\n"
+    stumble = "A stumbles: the leader chose hold, the follower swap.\n"
+    expect send("bob", "swap\n").contains(stumble) and receive("ann").contains(stumble)
+
+    close("ann")
+    heard = hold_to_the_end("bob")
+    expect heard.contains("A scores") and heard.contains("> Say ready to be in the next dance.")
+  })
+}
+
+test "someone who cuts in has only what's left of the beat" with scenarios {
+  with_ann_and_house(() => {
+    start = Clock.monotonic()
+    _ = send("ann", "ready\n")
+    sleep_until(start + 20s)
+    view = walk_in("bob", "join b\n")
+    expect view.starts_with("You are B's broom") and view.contains("> Lead a step")
+    expect receive("ann") == giving_way("B's broom")
+    expect send("ann", "e\n") == "You choose e.\n"
+
+    expect heard_until("bob", start + 29s) == ""
+    news = "\nA glides east.\nB misses the beat.\n"
+    expect heard_until("bob", start + 31s).starts_with(news) and receive("ann").starts_with(news)
+  })
+}
+
+test "a partner who hung up gets back in by a stand-in, and their step stands" with scenarios {
+  with_ann_and_house(() => {
+    _ = send("bob", "join a\n")
+    for player in ["ann", "bob"] { _ = send(player, "ready\n") }
+    _ = send("ann", "e\n")
+    for line in ["s\n", "w\n"] { _ = send("bob", line) }
+    close("bob")
+    expect walk_in("bob again", "join a mop\n") == no_seat
+
+    _ = send("ann", "invite\n")
+    view = send("bob again", "join a mop\n")
+    expect view.starts_with("You are A's mop in ballroom.\nBar 1 of 12, third beat.\n+--")
+    expect view.ends_with("Wait for the beat.\n")
+    expect send("bob again", "n\n") == "! You have no step to choose now. Wait for the beat.\n"
+
+    news = "A glides west. That's a half box!\n"
+    expect send("ann", "w\n").contains(news) and receive("bob again").contains(news)
+  })
+}
+
+test "someone who left a dance can cut back in only with the same tool" with scenarios {
+  with_ann_and_house(() => {
+    (tool, other) = each(("broom", "mop"), ("mop", "broom"))
+    danced_from_start = each(false, true)
+    if danced_from_start { _ = send("bob", "join b {tool}\nready\n") }
+    _ = send("ann", "ready\n")
+    if not danced_from_start { _ = send("bob", "join b {tool}\n") }
+    for line in ["leave\n", "join attic\n", "leave\n", ""] { _ = send("bob", line) }
+    _ = receive("ann")
+    for couple in ["a", "b"] { expect send("bob", "join {couple} {other}\n") == no_seat }
+    expect receive("ann") == ""
+
+    expect walk_in("cy", "join b\n").starts_with("You are B's {other}")
+    _ = send("cy", "invite\n")
+    expect send("bob", "join b\n").starts_with("You are B's {tool} in ballroom.\nBar 1 of 12")
   })
 }
 

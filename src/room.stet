@@ -58,6 +58,7 @@ pub type Room {
   house: Set<Seat> = Set(),            // The server plays these seats.
   next_leader: Tool = :broom,
   game: Game? = none,
+  leavers: Map<GuestId, Tool> = Map(),  // Those who left this dance, and the tool that each held.
   deadline: MonotonicTime? = none,  // When the beat is played, or the dance starts, at the latest.
 }
   // Nobody holds two seats.
@@ -101,7 +102,7 @@ pub fn Room.join(edit self, edit mail: Mail, guest: GuestId, wish: Wish) -> Seat
   claim if succeeds { wish.allows(result) and (old self).is_open(result) }
   claim if succeeds { @seat_of(guest) == result }
 
-  seat = @free_seat(wish) else @house_seat(wish) else fail Refusal.no_seat
+  seat = @free_seat(wish) else @house_seat(guest, wish) else fail Refusal.no_seat
   if @house.has(seat) { @tell_of(edit mail, seat, "(house) has left") }
   @house.swap_remove(seat)
   @tell_of(edit mail, seat, "has arrived")
@@ -118,15 +119,22 @@ fn Room.free_seat(self, wish: Wish) -> Seat? {
   free.first_where(seat => @is_taken(seat.partner())) else free.first()
 }
 
-// Prefers a seat whose partner is a person.
-fn Room.house_seat(self, wish: Wish) -> Seat? {
-  offered =
-    all_seats().filter(seat => wish.allows(seat) and @house.has(seat) and not @is_dancing(seat))
+// Prefers a seat whose partner is a person. Someone who left this dance has seen one kind of its
+// dirt, so they can come back only with the same tool.
+fn Room.house_seat(self, guest: GuestId, wish: Wish) -> Seat? {
+  offered = all_seats().filter(seat => {
+    shows_other_dirt = @is_dancing(seat) and @leavers.get(guest) == seat.tool.other()
+    wish.allows(seat) and @house.has(seat) and not shows_other_dirt
+  })
+
   offered.first_where(seat => @members.has(seat.partner())) else offered.first()
 }
 
 pub fn Room.leave(edit self, edit mail: Mail, seat: Seat) {
-  @members.swap_remove(seat)
+  if @members.swap_remove(seat) is some(member) and @is_dancing(seat) {
+    @leavers[member.guest] = seat.tool
+  }
+
   @tell_of(edit mail, seat, "has left")
 }
 
@@ -443,7 +451,7 @@ pub fn Room.abandon_dance(edit self, edit mail: Mail, why: Str) {
 }
 
 fn Room.end_dance(edit self, edit mail: Mail) {
-  claim identical(self, Room { ..old self, game: none, deadline: none })
+  claim identical(self, Room { ..old self, game: none, leavers: Map(), deadline: none })
   claim every seat, _ in @members { @view(seat) returns _ }
   claim every guest: GuestId {
     mail.sent_to(guest)
@@ -452,6 +460,7 @@ fn Room.end_dance(edit self, edit mail: Mail) {
   }
 
   @game = none
+  @leavers = Map()
   @deadline = none
   for seat, _ in @members {
     invariant every guest: GuestId {

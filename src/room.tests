@@ -206,6 +206,52 @@ test cut_in_on {
   "B b C" => "c A a"
 }
 
+// A's broom is guest 0, and is dancing with five house dancers.
+fn solo_dance(edit mail: Mail) -> Room {
+  var room = ready_room(edit mail, 1)
+  for team in Team.all { room.invite(edit mail, seat_shown_as("A"), team) }
+  room.advance(edit mail, cue)
+  room
+}
+
+test "join passes over the seats with a leaver's other tool, until the next dance" {
+  var mail = Mail.new()
+  var room = solo_dance(edit mail)
+  room.leave(edit mail, room.join(edit mail, GuestId(1), Wish { team: :b }))
+  seat = room.join(edit mail, GuestId(1), Wish {})
+  expect seat == seat_shown_as("C")
+
+  room.leave(edit mail, seat)
+  expect room.join(edit mail, GuestId(1), Wish {}) fails :no_seat
+
+  room.dance_out(edit mail, 1)
+  room.invite(edit mail, seat_shown_as("A"), none)
+  room.mark_ready(edit mail, seat_shown_as("A"))
+  room.advance(edit mail, cue)
+  expect room.is_dancing(seat_shown_as("a"))
+  expect room.join(edit mail, GuestId(1), Wish { team: :a }) == seat_shown_as("a")
+}
+
+type Hopper = Int where 1 <= it <= 3
+
+test "however guests hop between seats, none is shown both kinds of dirt" (
+  hops: List<(Hopper, Wish)>,
+) {
+  var mail = Mail.new(), seats = Map<Int, Seat>()
+  var room = solo_dance(edit mail)
+  for (guest, wish) in hops {
+    if seats.swap_remove(guest) is some(seat) { room.leave(edit mail, seat) }
+    {
+      seats[guest] = room.join(edit mail, GuestId(guest), wish)
+      room.invite(edit mail, seats[guest], none)
+    } catch Refusal(_) {}
+  }
+
+  for guest in 1..=3 {
+    expect not (mail.text_for(guest).has('*') and mail.text_for(guest).has('~'))
+  }
+}
+
 test "the house has no last call once the only ready person has gone" {
   var room = room_of("A"), mail = Mail.new()
   for team in Team.all { room.invite(edit mail, seat_shown_as("A"), team) }

@@ -142,8 +142,16 @@ fn Hall.join(edit self, edit mail: Mail, guest: GuestId, name: Str, wish: Wish) 
 fn Hall.leave(edit self, edit mail: Mail, guest: GuestId, place: Place) {
   @guests.at_to_edit(guest).place = none
   @rooms.at_to_edit(place.room).leave(edit mail, place.seat)
+  @forget_departed(place.room)
   @advance(edit mail, place.room)
   if @rooms.at(place.room).is_empty() { @rooms.remove(place.room) }
+}
+
+// Otherwise connections that cut in and hang up could grow a room's leavers without limit.
+fn Hall.forget_departed(edit self, room: Str) {
+  for leaver in @rooms.at(room).leavers.keys() {
+    if not @guests.has(leaver) { @rooms.at_to_edit(room).forget(leaver) }
+  }
 }
 
 fn Hall.advance(edit self, edit mail: Mail, room: Str) {

@@ -56,3 +56,17 @@ test "a room and its house dancers go with the last person, even during a dance"
   hall.depart(edit tx, guest)
   expect hall.rooms.is_empty()
 }
+
+test "a dance remembers a leaver who is still connected, and doesn't pile up those who aren't" {
+  var hall = Hall { beat_time: 30s }, tx = Tx.for_test()
+  guests = hall.start_dance(edit tx)
+  (broom, mop) = (guests[0], guests[1])
+  hall.run(edit tx, mop, :leave)
+  for _ in 0..20 {
+    hall.run(edit tx, broom, :invite(none))
+    visitor = hall.arrive()
+    hall.run(edit tx, visitor, :join("attic", Wish { team: :a }))
+    hall.depart(edit tx, visitor)
+    expect hall.rooms.at("attic").leavers.keys() == [mop, visitor]
+  }
+}

@@ -58,7 +58,7 @@ pub type Room {
   house: Set<Seat> = Set(),            // The server plays these seats.
   next_leader: Tool = :broom,
   game: Game? = none,
-  leavers: Map<GuestId, Tool> = Map(),  // Those who left this dance, and the tool that each held.
+  pub readonly leavers: Map<GuestId, Tool> = Map(),  // Who left this dance, and with which tool.
   deadline: MonotonicTime? = none,  // When the beat is played, or the dance starts, at the latest.
 }
   // Nobody holds two seats.
@@ -137,6 +137,9 @@ pub fn Room.leave(edit self, edit mail: Mail, seat: Seat) {
 
   @tell_of(edit mail, seat, "has left")
 }
+
+// This is only for a guest who can never come back.
+pub fn Room.forget(edit self, leaver: GuestId) { @leavers.swap_remove(leaver) }
 
 // Seats house dancers, at the request of the person in `seat`.
 pub fn Room.invite(edit self, edit mail: Mail, seat: Seat, team: Team?) {

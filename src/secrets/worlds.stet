@@ -8,6 +8,7 @@ part of room
 pub type Act =
   | join(GuestId, Wish)
   | leave(Seat)
+  | forget(GuestId)
   | ready(Seat)
   | invite(Seat, Team?)
   | dismiss(Team?)
@@ -24,6 +25,7 @@ fn World.after(self, act: Act, cue: Cue) -> World? {
     match act {
       :join(guest, wish) => _ = room.join(edit mail, guest, wish)
       :leave(seat) => room.leave(edit mail, seat)
+      :forget(leaver) => room.forget(leaver)
       :ready(seat) => room.mark_ready(edit mail, seat)
       :invite(seat, team) => room.invite(edit mail, seat, team)
       :dismiss(team) => room.dismiss(edit mail, team)

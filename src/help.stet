@@ -33,6 +33,7 @@ pub fn rules() -> Text {
     With none, it chooses hold.
 
     Commands: join [ROOM] [a|b|c] [broom|mop]
+                        take an empty seat, or else a house dancer's
               ready     be in the next dance
               invite    seat house dancers as your partner and a second couple
               dismiss   remove the house dancers

@@ -198,6 +198,7 @@ test "the rules and the figures can be read without a seat, on a narrow terminal
     text = send("ann", "help\nfigures\n")
     expect text.contains("3 points if it comes clean, and loses 2 for mud.")
     expect text.contains("invite a|b|c, dismiss a|b|c") and text.contains("the earlier in n e s w")
+    expect text.contains("take an empty seat, or else a house dancer's")
     expect text.contains("whisk         e swap w")
     expect text.lines().all(line => line.size <= 80)
   })

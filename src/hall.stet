@@ -149,6 +149,8 @@ fn Hall.leave(edit self, edit mail: Mail, guest: GuestId, place: Place) {
 
 // Otherwise connections that cut in and hang up could grow a room's leavers without limit.
 fn Hall.forget_departed(edit self, room: Str) {
+  claim before Room.forget(_, guest) { not (old @guests).has(guest) }
+
   for leaver in @rooms.at(room).leavers.keys() {
     if not @guests.has(leaver) { @rooms.at_to_edit(room).forget(leaver) }
   }

@@ -30,6 +30,9 @@ claim never uses Game.house_steps except [Game.choose_for_house]
 claim never uses Game.choose_for_house except [Room.advance]
 claim never uses Room.advance except [Hall.advance]
 
+// A dance remembers what a leaver has seen for as long as they could come back.
+claim never uses Room.forget except [Hall.forget_departed]
+
 // Mail is written only by those calls, and by one that can't see a room. So what a new accessor
 // reads can't be added to the reply to any command, including one that's added later.
 claim never uses Mail.send except [

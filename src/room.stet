@@ -1,5 +1,6 @@
 // One ballroom and the players in it. It uses no ports: what it has to say goes into a Mail.
 part secrets/worlds, secrets/dirt_in_room, secrets/choices_in_room, secrets/house_in_room
+part secrets/leavers_in_room
 
 import ./dance { Dance }
 import ./game { Game, Seeds }
@@ -95,12 +96,47 @@ spec fn Room.is_open(self, seat: Seat) -> Bool {
   not @members.has(seat) and not @house.has(seat) and not @is_dancing(seat)
 }
 
+spec fn Room.would_show_other_dirt(self, seat: Seat, guest: GuestId) -> Bool {
+  @is_dancing(seat) and @leavers.get(guest) is some(tool) and tool != seat.tool
+}
+
+spec fn Room.gives_way(self, seat: Seat, guest: GuestId) -> Bool {
+  @house.has(seat) and not @would_show_other_dirt(seat, guest)
+}
+
 pub fn Room.join(edit self, edit mail: Mail, guest: GuestId, wish: Wish) -> Seat {
   require every _, member in @members { member.guest != guest }
 
-  claim succeeds == any seat: Seat { wish.allows(seat) and (old self).is_open(seat) }
-  claim if succeeds { wish.allows(result) and (old self).is_open(result) }
-  claim if succeeds { @seat_of(guest) == result }
+  spec before = old self
+  spec has_empty_seat = any seat: Seat { wish.allows(seat) and before.is_open(seat) }
+
+  claim succeeds
+    == (has_empty_seat or any seat: Seat { wish.allows(seat) and before.gives_way(seat, guest) })
+  claim if fails { identical(self, before) and mail == old mail }
+  claim if succeeds {
+    wish.allows(result)
+      and if has_empty_seat { before.is_open(result) } else { before.gives_way(result, guest) }
+  }
+
+  claim if succeeds { @seat_of(guest) == result and not @is_ready(result) }
+
+  // No person loses their seat, and a beat that was waiting for someone still is.
+  claim every seat, member in before.members { @members.get(seat) == member }
+  claim every now: MonotonicTime { not before.is_waiting(now) or @is_waiting(now) }
+
+  // The newcomer gets only their view, and no news of their own arrival.
+  claim if succeeds { @view(result) returns _ }
+  claim if succeeds {
+    every other: GuestId {
+      mail.sent_to(other)
+        == (old mail).sent_to(other)
+          + if other == guest {
+            "You are {result.title()} in {@name}.\n{@view(result)}".bytes
+          } else {
+            before.word_of_newcomer(other, result)
+          }
+    }
+  }
 
   seat = @free_seat(wish) else @house_seat(guest, wish) else fail Refusal.no_seat
   if @house.has(seat) { @tell_of(edit mail, seat, "(house) has left") }
@@ -417,9 +453,16 @@ fn no_longer_ready(take members: Map<Seat, Member>, teams: [Team]) -> Map<Seat, 
 fn Room.play_beat(edit self, edit mail: Mail, cue: Cue) {
   claim @beats_left() == (old self).beats_left() - 1
   claim identical(@members, old @members)
+  claim @game is none or identical(@leavers, old @leavers)
+  claim @game is none or every seat: Seat { @is_dancing(seat) == (old self).is_dancing(seat) }
   claim (old self).is_deserted() or not @is_deserted()
   claim every seat, _ in @members {
     if @game is none or @is_dancing(seat) { @view(seat) returns _ }
+  }
+
+  // The house chooses for no person, even one who cut in on this beat.
+  claim before Game.choose_for_house(_, seats, _) {
+    every seat, _ in old @members { not seats.has(seat) }
   }
 
   // The whole room hears the news, and the last beat's scores.
@@ -522,6 +565,12 @@ fn Room.tell_of(self, edit mail: Mail, subject: Seat, deed: Str) {
       mail.send(member.guest, "{subject.title()} {deed}.\n")
     }
   }
+}
+
+spec fn Room.word_of_newcomer(self, guest: GuestId, seat: Seat) -> [u8] {
+  if not @hears_of(guest, seat) { return [] }
+  farewell = if @house.has(seat) { "{seat.title()} (house) has left.\n".bytes } else { [] }
+  farewell + "{seat.title()} has arrived.\n".bytes
 }
 
 spec fn Room.word_of_house(self, guest: GuestId, subjects: [Seat], deed: Str) -> [u8] {

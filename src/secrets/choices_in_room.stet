@@ -107,6 +107,6 @@ proof fn joining_hides_choices(
 
   unfold Room.join
   views_hide_choices(a.room, b.room, guest)
-  prove a.room.free_seat(wish) == b.room.free_seat(wish)
+  seating_ignores_game(a.room, b.room, newcomer, wish)
   if (a_next, b_next) is (some(x), some(y)) { views_hide_choices(x.room, y.room, guest) }
 }

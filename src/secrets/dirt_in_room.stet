@@ -152,7 +152,7 @@ proof fn joining_hides_dirt(twins: Twins, newcomer: GuestId, wish: Wish) {
 
   unfold Room.join
   views_hide_dirt(twins.a.room, twins.b.room, twins.guest, twins.tool)
-  prove twins.a.room.free_seat(wish) == twins.b.room.free_seat(wish)
+  seating_ignores_game(twins.a.room, twins.b.room, newcomer, wish)
   if a is some(x) and b is some(y) { views_hide_dirt(x.room, y.room, twins.guest, twins.tool) }
 }
 

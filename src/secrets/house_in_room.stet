@@ -40,6 +40,15 @@ proof fn house_seats_ignore_game(
   }
 }
 
+// The same goes for the seat that `join` gives.
+proof fn seating_ignores_game(a: Room, b: Room, newcomer: GuestId, wish: Wish) {
+  require identical(Room { ..a, game: b.game }, b)
+  require every seat: Seat { a.is_dancing(seat) == b.is_dancing(seat) }
+
+  claim a.free_seat(wish) == b.free_seat(wish)
+  claim a.house_seat(newcomer, wish) == b.house_seat(newcomer, wish)
+}
+
 spec fn Twins.house_holds_only_own_tool(self) -> Bool {
   every seat in @a.room.house { seat.tool == @tool }
 }

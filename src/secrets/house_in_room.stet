@@ -26,7 +26,6 @@ proof fn house_seats_ignore_game(
   prove a.room.seat_of(guest) == b.room.seat_of(guest)
   prove every seat: Seat { a.room.hears_of(guest, seat) == b.room.hears_of(guest, seat) }
   if act is :invite(seat, team) {
-    prove a.room.rival_to_invite(seat.team) == b.room.rival_to_invite(seat.team)
     rival = if team is none and a.room.game is none {
       a.room.rival_to_invite(seat.team)
     } else {
@@ -34,7 +33,6 @@ proof fn house_seats_ignore_game(
     }
 
     invited = a.room.empty_seats(team else seat.team, rival)
-    prove invited == b.room.empty_seats(team else seat.team, rival)
     prove a.room.word_of_house(guest, invited, "has arrived")
       == b.room.word_of_house(guest, invited, "has arrived")
   }

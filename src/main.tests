@@ -583,6 +583,35 @@ test "someone who left a dance can cut back in only with the same tool" with sce
   })
 }
 
+const name_a_tool = "! To cut in on a dance, add broom or mop to your join. "
+  + "If you were in it, name the tool you had.\n"
+
+test "a dancer who reconnects isn't handed the other tool" with scenarios {
+  with_ann_and_house(() => {
+    _ = send("bob", "join b broom\n")
+    for player in ["ann", "bob"] { _ = send(player, "ready\n") }
+    close("ann")
+    expect receive("bob").contains("A's broom has left.\n")
+
+    expect walk_in("ann", "join a\n") == name_a_tool
+    expect send("ann", "join b\n") == name_a_tool
+    expect send("ann", "join a broom\n") == no_seat
+    expect receive("bob") == ""
+
+    view = send("ann", "join\n")
+    expect view.starts_with("You are C's broom in ballroom.\n") and marks_in(view).is_empty()
+  })
+}
+
+test "a newcomer to a dance of three couples is told to name a tool" with scenarios {
+  with_ann_and_house(() => {
+    for line in ["invite c\n", "ready\n"] { _ = send("ann", line) }
+    expect walk_in("bob", "join\n") == name_a_tool
+    expect send("bob", "join mop\n")
+      .starts_with("You are A's mop in ballroom.\nBar 1 of 12, first beat.\n+--")
+  })
+}
+
 const warning = "! You have been silent for 25 minutes. Say look within 5 more to stay.\n"
 const dismissal = "! You have been silent for too long. Good night.\n"
 

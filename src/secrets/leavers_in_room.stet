@@ -23,3 +23,18 @@ pub proof fn beats_keep_tools(world: World, cue: Cue, guest: GuestId) {
     next.room.tool_of(guest) == world.room.tool_of(guest)
   }
 }
+
+// A guest may be a leaver on a new connection. So no command brings anyone into a dance, except
+// their own `join` that names the tool.
+pub proof fn newcomers_name_their_tools(world: World, act: Act, cue: Cue, guest: GuestId) {
+  require act is not :advance
+
+  claim if world.after(act, cue) is some(next)
+      and next.room.seat_of(guest) is some(seat)
+      and next.room.is_dancing(seat)
+      and world.room.seat_of(guest) != seat {
+    act is :join(newcomer, wish) and newcomer == guest and wish.tool == seat.tool
+  } by {
+    cases act
+  }
+}

@@ -1,9 +1,6 @@
 # Notes
 
 ## Open questions about the spec
-- **May someone who left a dance cut back in with the other tool?** The ticket doesn't rule it out, but
-  they'd see both kinds of dirt on one floor. Taken as no, by rule 4. Until that dance is over, `join`
-  passes over those seats for that connection. A new connection counts as a new person.
 - **Should cutting in during a dance be limited?** Taken as no. So a stranger can empty a house dancer's
   seat by cutting in and leaving. With a second connection to invite a stand-in, they can do it again
   and again, and fill the dancers' screens.
@@ -29,6 +26,7 @@
 15. A person never loses their seat to a newcomer.
 16. Once I've cut in, the house never chooses a step for me.
 17. Cutting in never changes a beat's deadline.
+18. I'm given a seat in a dance under way only with a tool that I named.
 
 ## Other rules that a player would notice
 
@@ -41,6 +39,8 @@
   the room is told what each chose. Only the step is secret, and not that someone has chosen.
 - Diagonal squares aren't neighbors. Partners always share a side.
 - One person may hold two connections, and so see both kinds of dirt. The server can't tell.
+- Someone who left a dance can't cut back in with the other tool. Until that dance is over, `join`
+  passes over those seats for that connection. A new connection counts as a new person.
 - Comings and goings aren't limited. A stranger can fill the screens of players who are waiting. The
   remedy is another room.
 - Anyone seated may dismiss house dancers during a last call, and so put it off. The remedy is the same.

@@ -65,7 +65,7 @@ test "a dance remembers a leaver who is still connected, and doesn't pile up tho
   for _ in 0..20 {
     hall.run(edit tx, broom, :invite(none))
     visitor = hall.arrive()
-    hall.run(edit tx, visitor, :join("attic", Wish { team: :a }))
+    hall.run(edit tx, visitor, :join("attic", Wish { team: :a, tool: :mop }))
     hall.depart(edit tx, visitor)
     expect hall.rooms.at("attic").leavers.keys() == [mop, visitor]
   }

@@ -32,6 +32,9 @@ pub fn rules() -> Text {
     figure that you haven't yet made in this dance, and then the earlier in n e s w.
     With none, it chooses hold.
 
+    To cut in on a dance, add broom or mop to your join. If you were in it, name the
+    tool you had. A join that names no tool passes over every seat in a dance.
+
     Commands: join [ROOM] [a|b|c] [broom|mop]
                         take an empty seat, or else a house dancer's
               ready     be in the next dance

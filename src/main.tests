@@ -199,6 +199,7 @@ test "the rules and the figures can be read without a seat, on a narrow terminal
     expect text.contains("3 points if it comes clean, and loses 2 for mud.")
     expect text.contains("invite a|b|c, dismiss a|b|c") and text.contains("the earlier in n e s w")
     expect text.contains("take an empty seat, or else a house dancer's")
+    expect text.contains("To cut in on a dance, add broom or mop to your join.")
     expect text.contains("whisk         e swap w")
     expect text.lines().all(line => line.size <= 80)
   })
@@ -534,7 +535,7 @@ test "someone who cuts in has only what's left of the beat" with scenarios {
     start = Clock.monotonic()
     _ = send("ann", "ready\n")
     sleep_until(start + 20s)
-    view = walk_in("bob", "join b\n")
+    view = walk_in("bob", "join b broom\n")
     expect view.starts_with("You are B's broom") and view.contains("> Lead a step")
     expect receive("ann") == giving_way("B's broom")
     expect send("ann", "e\n") == "You choose e.\n"
@@ -577,9 +578,10 @@ test "someone who left a dance can cut back in only with the same tool" with sce
     for couple in ["a", "b"] { expect send("bob", "join {couple} {other}\n") == no_seat }
     expect receive("ann") == ""
 
-    expect walk_in("cy", "join b\n").starts_with("You are B's {other}")
+    expect walk_in("cy", "join b {other}\n").starts_with("You are B's {other}")
     _ = send("cy", "invite\n")
-    expect send("bob", "join b\n").starts_with("You are B's {tool} in ballroom.\nBar 1 of 12")
+    expect send("bob", "join b {tool}\n")
+      .starts_with("You are B's {tool} in ballroom.\nBar 1 of 12")
   })
 }
 

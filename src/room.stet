@@ -36,6 +36,7 @@ pub spec fn Mail.sent_to(self, guest: GuestId) -> [u8] {
 // Why a command was turned down. Only its sender is told.
 pub table Refusal | message: Str {
   no_seat         | "No such seat is free. Ask for another, or another room."
+  no_tool_named   | "To cut in on a dance, add broom or mop to your join. If you were in it, name the tool you had."
   already_seated  | "You already have a seat. Say leave first."
   not_seated      | "You aren't in a room. Say join first."
   not_dancing     | "You aren't dancing. Say ready to be in the next dance."
@@ -109,9 +110,16 @@ pub fn Room.join(edit self, edit mail: Mail, guest: GuestId, wish: Wish) -> Seat
 
   spec before = old self
   spec has_empty_seat = any seat: Seat { wish.allows(seat) and before.is_open(seat) }
+  spec has_house_seat = any seat: Seat { wish.allows(seat) and before.gives_way(seat, guest) }
 
   claim succeeds
-    == (has_empty_seat or any seat: Seat { wish.allows(seat) and before.gives_way(seat, guest) })
+    == (has_empty_seat or any seat: Seat {
+      wish.allows(seat)
+        and before.gives_way(seat, guest)
+        and (wish.tool == seat.tool or not before.is_dancing(seat))
+    })
+
+  claim (fails :no_tool_named) == (fails and has_house_seat)
   claim if fails { identical(self, before) and mail == old mail }
   claim if succeeds {
     wish.allows(result)
@@ -138,7 +146,7 @@ pub fn Room.join(edit self, edit mail: Mail, guest: GuestId, wish: Wish) -> Seat
     }
   }
 
-  seat = @free_seat(wish) else @house_seat(guest, wish) else fail Refusal.no_seat
+  seat = @free_seat(wish) else @house_seat(guest, wish) else fail @why_no_seat(guest, wish)
   if @house.has(seat) { @tell_of(edit mail, seat, "(house) has left") }
   @house.swap_remove(seat)
   @tell_of(edit mail, seat, "has arrived")
@@ -156,14 +164,21 @@ fn Room.free_seat(self, wish: Wish) -> Seat? {
 }
 
 // Prefers a seat whose partner is a person. Someone who left this dance has seen one kind of its
-// dirt, so they can come back only with the same tool.
+// dirt, so they can come back only with the same tool. They aren't known on a new connection, so
+// anyone who cuts in on a dance has to name their tool.
 fn Room.house_seat(self, guest: GuestId, wish: Wish) -> Seat? {
   offered = all_seats().filter(seat => {
-    shows_other_dirt = @is_dancing(seat) and @leavers.get(guest) == seat.tool.other()
-    wish.allows(seat) and @house.has(seat) and not shows_other_dirt
+    may_dance = wish.tool is not none and @leavers.get(guest) != seat.tool.other()
+    wish.allows(seat) and @house.has(seat) and (may_dance or not @is_dancing(seat))
   })
 
   offered.first_where(seat => @members.has(seat.partner())) else offered.first()
+}
+
+fn Room.why_no_seat(self, guest: GuestId, wish: Wish) -> Refusal {
+  would_tool_help = wish.tool is none
+    and Tool.all.any(tool => @house_seat(guest, Wish { ..wish, tool }) is not none)
+  if would_tool_help { :no_tool_named } else { :no_seat }
 }
 
 pub fn Room.leave(edit self, edit mail: Mail, seat: Seat) {

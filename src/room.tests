@@ -217,19 +217,21 @@ fn solo_dance(edit mail: Mail) -> Room {
 test "join passes over the seats with a leaver's other tool, until the next dance" {
   var mail = Mail.new()
   var room = solo_dance(edit mail)
-  room.leave(edit mail, room.join(edit mail, GuestId(1), Wish { team: :b }))
-  seat = room.join(edit mail, GuestId(1), Wish {})
+  room.leave(edit mail, room.join(edit mail, GuestId(1), Wish { team: :b, tool: :broom }))
+  seat = room.join(edit mail, GuestId(1), Wish { tool: :broom })
   expect seat == seat_shown_as("C")
 
   room.leave(edit mail, seat)
-  expect room.join(edit mail, GuestId(1), Wish {}) fails :no_seat
+  for wish in [Wish {}, Wish { tool: :mop }] {
+    expect room.join(edit mail, GuestId(1), wish) fails :no_seat
+  }
 
   room.dance_out(edit mail, 1)
   room.invite(edit mail, seat_shown_as("A"), none)
   room.mark_ready(edit mail, seat_shown_as("A"))
   room.advance(edit mail, cue)
   expect room.is_dancing(seat_shown_as("a"))
-  expect room.join(edit mail, GuestId(1), Wish { team: :a }) == seat_shown_as("a")
+  expect room.join(edit mail, GuestId(1), Wish { team: :a, tool: :mop }) == seat_shown_as("a")
 }
 
 type Hopper = Int where 1 <= it <= 3

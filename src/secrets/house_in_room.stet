@@ -45,6 +45,7 @@ proof fn seating_ignores_game(a: Room, b: Room, newcomer: GuestId, wish: Wish) {
 
   claim a.free_seat(wish) == b.free_seat(wish)
   claim a.house_seat(newcomer, wish) == b.house_seat(newcomer, wish)
+  claim a.why_no_seat(newcomer, wish) == b.why_no_seat(newcomer, wish)
 }
 
 spec fn Twins.house_holds_only_own_tool(self) -> Bool {

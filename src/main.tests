@@ -614,6 +614,51 @@ test "a newcomer to a dance of three couples is told to name a tool" with scenar
   })
 }
 
+test "the house takes back a seat that was cut in on, and keeps it until the next beat"
+    with scenarios {
+  with_ann_and_house(() => {
+    _ = send("ann", "ready\n")
+    _ = send("stranger", "join b broom\n")
+    match each("hang up", "leave\n", "quit\n", "x".repeat(300)) {
+      "hang up" => close("stranger")
+      line => _ = send("stranger", line)
+    }
+
+    expect receive("ann")
+      == giving_way("B's broom") + "B's broom has left.\n" + arrivals(["B's broom"])
+    expect walk_in("bob", "join b broom\n") == no_seat
+    expect receive("ann") == ""
+
+    news = send("ann", "e\n")
+    expect news.contains("Bar 1 of 12, third beat.") and not news.contains("misses the beat")
+    expect send("bob", "join b broom\n").starts_with("You are B's broom in ballroom.\n")
+  })
+}
+
+test "the step of someone who cut in and left still stands" with scenarios {
+  with_ann_and_house(() => {
+    _ = send("ann", "ready\n")
+    _ = send("stranger", "join b broom\nhold\nleave\n")
+    expect send("ann", "e\n").contains("\nA glides east.\nB holds still.\n")
+  })
+}
+
+test "a dancer can't wreck a rival house couple" with scenarios {
+  with_ann_and_house(() => {
+    _ = send("bob", "join a\n")
+    for player in ["ann", "bob"] { _ = send(player, "ready\n") }
+    for line in ["leave\n", "join b broom\n", "leave\n"] {
+      expect not send("ann", line).contains("! ")
+    }
+
+    _ = send("bob", "invite\n")
+    expect send("ann", "join a broom\n").contains("You are A's broom in ballroom.\n")
+    for heard in tasks.map(["ann", "bob"], player => spin_to_the_end(player)) {
+      expect heard.contains("B scores") and not heard.contains("B misses the beat")
+    }
+  })
+}
+
 const warning = "! You have been silent for 25 minutes. Say look within 5 more to stay.\n"
 const dismissal = "! You have been silent for too long. Good night.\n"
 

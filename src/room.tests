@@ -254,6 +254,42 @@ test "however guests hop between seats, none is shown both kinds of dirt" (
   }
 }
 
+type Antic = come_or_go | drop_in | invite | step
+
+test "whatever people do in a dance, the house loses no seat, and gives each up once a beat" (
+  antics: List<(Seat, Antic)>,
+) {
+  var mail = Mail.new()
+  var room = ready_room(edit mail, each(1, 4))
+  room.house = Set.of(all_seats().filter(seat => not room.members.has(seat)))
+  room.advance(edit mail, cue)
+
+  var ever_house = copy room.house, cut_ins = Set<(Seat, Int)>()
+  for at, (seat, antic) in antics {
+    beat = room.game?.dance.beats_played else break
+    if antic is :come_or_go | :drop_in and not room.members.has(seat) {
+      is_offered = ever_house.has(seat) and cut_ins.add((seat, beat))
+      (guest, wish) = (GuestId(10 + at), Wish { team: seat.team, tool: seat.tool })
+      if is_offered {
+        expect room.join(edit mail, guest, wish) == seat
+        if antic is :drop_in { room.leave(edit mail, seat) }
+      } else {
+        expect room.join(edit mail, guest, wish) fails :no_seat
+      }
+    } else if room.members.has(seat) {
+      match antic {
+        :come_or_go | :drop_in => room.leave(edit mail, seat)
+        :invite => room.invite(edit mail, seat, none) catch :no_seat_to_fill {}
+        :step => room.choose(seat, :hold) catch :not_your_turn {}
+      }
+    }
+
+    if antic is :invite { ever_house.add_all(room.house) }
+    expect room.house == ever_house.difference(Set.of(room.members.keys()))
+    room.advance(edit mail, cue)
+  }
+}
+
 test "the house has no last call once the only ready person has gone" {
   var room = room_of("A"), mail = Mail.new()
   for team in Team.all { room.invite(edit mail, seat_shown_as("A"), team) }

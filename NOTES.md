@@ -1,9 +1,7 @@
 # Notes
 
 ## Open questions about the spec
-- **Should cutting in during a dance be limited?** Taken as no. So a stranger can empty a house dancer's
-  seat by cutting in and leaving. With a second connection to invite a stand-in, they can do it again
-  and again, and fill the dancers' screens.
+None.
 
 ## Rules that must always hold
 1. My partner and I finish every beat on neighboring squares, or we both stay where we were.
@@ -27,6 +25,7 @@
 16. Once I've cut in, the house never chooses a step for me.
 17. Cutting in never changes a beat's deadline.
 18. I'm given a seat in a dance under way only with a tool that I named.
+19. Nobody can leave a house dancer's seat empty by cutting in during a dance.
 
 ## Other rules that a player would notice
 
@@ -71,7 +70,9 @@
 - `join` gives a house dancer's seat, a stand-in's included, only if no open, empty seat fits the request.
   It prefers one whose partner is a person, then the earliest letter, and then the broom.
 - The others hear that the house dancer has left, and then that the newcomer has arrived. If the
-  newcomer leaves, the seat is empty.
+  newcomer leaves, the seat is empty, unless they came and went during one dance that the seat is in.
+  Then the house takes it back, announced as a stand-in is, even if that dance now stops for want of a
+  person. Their step stands, and so does the deadline.
 - A newcomer isn't ready until they say so, and a last call that needed their couple is put off. Their
   first view doesn't speak of that last call.
 - In a dance, the newcomer plays from the current beat, and the couple keeps its squares, figures and

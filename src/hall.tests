@@ -62,8 +62,10 @@ test "a dance remembers a leaver who is still connected, and doesn't pile up tho
   guests = hall.start_dance(edit tx)
   (broom, mop) = (guests[0], guests[1])
   hall.run(edit tx, mop, :leave)
+  hall.run(edit tx, broom, :invite(none))
   for _ in 0..20 {
-    hall.run(edit tx, broom, :invite(none))
+    _ = tasks.sleep(30s)
+    hall.hurry(edit tx, "attic")
     visitor = hall.arrive()
     hall.run(edit tx, visitor, :join("attic", Wish { team: :a, tool: :mop }))
     hall.depart(edit tx, visitor)

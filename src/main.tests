@@ -580,6 +580,7 @@ test "someone who left a dance can cut back in only with the same tool" with sce
 
     expect walk_in("cy", "join b {other}\n").starts_with("You are B's {other}")
     _ = send("cy", "invite\n")
+    wait(30s)  // Bob may have cut in on this seat already during the first beat.
     expect send("bob", "join b {tool}\n")
       .starts_with("You are B's {tool} in ballroom.\nBar 1 of 12")
   })

@@ -61,6 +61,7 @@ pub type Room {
   next_leader: Tool = :broom,
   game: Game? = none,
   pub readonly leavers: Map<GuestId, Tool> = Map(),  // Who left this dance, and with which tool.
+  cut_ins: Map<Seat, Int> = Map(),  // The beat of this dance on which a seat was last cut in on.
   deadline: MonotonicTime? = none,  // When the beat is played, or the dance starts, at the latest.
 }
   // Nobody holds two seats.
@@ -69,6 +70,10 @@ pub type Room {
   }
   // No house dancer has a person's seat.
   claim every seat in @house { not @members.has(seat) }
+  // A seat that was cut in on during a dance is never empty until that dance is over.
+  claim every seat, _ in @cut_ins {
+    @game is not none and (@members.has(seat) or @house.has(seat))
+  }
   // Coming, going and getting ready change neither the dance nor its deadline.
   claim every pub method except [advance, abandon_dance] { @deadline == old @deadline }
   claim every pub method except [advance, abandon_dance, choose] { identical(@game, old @game) }
@@ -102,7 +107,11 @@ spec fn Room.would_show_other_dirt(self, seat: Seat, guest: GuestId) -> Bool {
 }
 
 spec fn Room.gives_way(self, seat: Seat, guest: GuestId) -> Bool {
-  @house.has(seat) and not @would_show_other_dirt(seat, guest)
+  @house.has(seat) and not @would_show_other_dirt(seat, guest) and not @had_cut_in_this_beat(seat)
+}
+
+fn Room.had_cut_in_this_beat(self, seat: Seat) -> Bool {
+  @game is some(game) and @cut_ins.get(seat) == game.dance.beats_played
 }
 
 pub fn Room.join(edit self, edit mail: Mail, guest: GuestId, wish: Wish) -> Seat {
@@ -127,6 +136,7 @@ pub fn Room.join(edit self, edit mail: Mail, guest: GuestId, wish: Wish) -> Seat
   }
 
   claim if succeeds { @seat_of(guest) == result and not @is_ready(result) }
+  claim if succeeds and @is_dancing(result) { @had_cut_in_this_beat(result) }
 
   // No person loses their seat, and a beat that was waiting for someone still is.
   claim every seat, member in before.members { @members.get(seat) == member }
@@ -148,9 +158,10 @@ pub fn Room.join(edit self, edit mail: Mail, guest: GuestId, wish: Wish) -> Seat
 
   seat = @free_seat(wish) else @house_seat(guest, wish) else fail @why_no_seat(guest, wish)
   if @house.has(seat) { @tell_of(edit mail, seat, "(house) has left") }
-  @house.swap_remove(seat)
   @tell_of(edit mail, seat, "has arrived")
+  @house.swap_remove(seat)
   @members[seat] = Member { guest }
+  if @game is some(game) and @is_dancing(seat) { @cut_ins[seat] = game.dance.beats_played }
   @show(edit mail, seat, "You are {seat.title()} in {@name}.\n")
   seat
 }
@@ -169,7 +180,8 @@ fn Room.free_seat(self, wish: Wish) -> Seat? {
 fn Room.house_seat(self, guest: GuestId, wish: Wish) -> Seat? {
   offered = all_seats().filter(seat => {
     may_dance = wish.tool is not none and @leavers.get(guest) != seat.tool.other()
-    wish.allows(seat) and @house.has(seat) and (may_dance or not @is_dancing(seat))
+    is_on_offer = @house.has(seat) and not @had_cut_in_this_beat(seat)
+    wish.allows(seat) and is_on_offer and (may_dance or not @is_dancing(seat))
   })
 
   offered.first_where(seat => @members.has(seat.partner())) else offered.first()
@@ -181,12 +193,15 @@ fn Room.why_no_seat(self, guest: GuestId, wish: Wish) -> Refusal {
   if would_tool_help { :no_tool_named } else { :no_seat }
 }
 
+// The house takes its seat back from someone who cut in during this dance.
 pub fn Room.leave(edit self, edit mail: Mail, seat: Seat) {
-  if @members.swap_remove(seat) is some(member) and @is_dancing(seat) {
-    @leavers[member.guest] = seat.tool
-  }
+  if @members.get(seat) is some(member) and @is_dancing(seat) { @leavers[member.guest] = seat.tool }
 
+  had_cut_in = @cut_ins.has(seat)
+  @members.swap_remove(seat)
+  if had_cut_in { @house.add(seat) }
   @tell_of(edit mail, seat, "has left")
+  if had_cut_in { @tell_of(edit mail, seat, "(house) has arrived") }
 }
 
 // This is only for a guest who can never come back.
@@ -469,6 +484,7 @@ fn Room.play_beat(edit self, edit mail: Mail, cue: Cue) {
   claim @beats_left() == (old self).beats_left() - 1
   claim identical(@members, old @members)
   claim @game is none or identical(@leavers, old @leavers)
+  claim @game is none or identical(@cut_ins, old @cut_ins)
   claim @game is none or every seat: Seat { @is_dancing(seat) == (old self).is_dancing(seat) }
   claim (old self).is_deserted() or not @is_deserted()
   claim every seat, _ in @members {
@@ -512,7 +528,14 @@ pub fn Room.abandon_dance(edit self, edit mail: Mail, why: Str) {
 }
 
 fn Room.end_dance(edit self, edit mail: Mail) {
-  claim identical(self, Room { ..old self, game: none, leavers: Map(), deadline: none })
+  claim identical(self, Room {
+    ..old self,
+    game: none,
+    leavers: Map(),
+    cut_ins: Map(),
+    deadline: none,
+  })
+
   claim every seat, _ in @members { @view(seat) returns _ }
   claim every guest: GuestId {
     mail.sent_to(guest)
@@ -522,6 +545,7 @@ fn Room.end_dance(edit self, edit mail: Mail) {
 
   @game = none
   @leavers = Map()
+  @cut_ins = Map()
   @deadline = none
   for seat, _ in @members {
     invariant every guest: GuestId {

@@ -227,7 +227,6 @@ test "join passes over the seats with a leaver's other tool, until the next danc
   }
 
   room.dance_out(edit mail, 1)
-  room.invite(edit mail, seat_shown_as("A"), none)
   room.mark_ready(edit mail, seat_shown_as("A"))
   room.advance(edit mail, cue)
   expect room.is_dancing(seat_shown_as("a"))

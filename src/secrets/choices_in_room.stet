@@ -105,8 +105,7 @@ proof fn joining_hides_choices(
   claim differ_only_in_choices(a_next, b_next)
   claim say_the_same(a_next, b_next, guest)
 
-  unfold Room.join
   views_hide_choices(a.room, b.room, guest)
-  seating_ignores_game(a.room, b.room, newcomer, wish)
+  joining_ignores_game(a, b, newcomer, wish, cue, cue)
   if (a_next, b_next) is (some(x), some(y)) { views_hide_choices(x.room, y.room, guest) }
 }

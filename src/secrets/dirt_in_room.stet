@@ -150,9 +150,8 @@ proof fn joining_hides_dirt(twins: Twins, newcomer: GuestId, wish: Wish) {
   claim look_alike(a, b, twins.tool)
   claim say_the_same(a, b, twins.guest)
 
-  unfold Room.join
   views_hide_dirt(twins.a.room, twins.b.room, twins.guest, twins.tool)
-  seating_ignores_game(twins.a.room, twins.b.room, newcomer, wish)
+  joining_ignores_game(twins.a, twins.b, newcomer, wish, twins.cue, twins.b_cue())
   if a is some(x) and b is some(y) { views_hide_dirt(x.room, y.room, twins.guest, twins.tool) }
 }
 

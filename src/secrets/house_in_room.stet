@@ -38,14 +38,43 @@ proof fn house_seats_ignore_game(
   }
 }
 
-// The same goes for the seat that `join` gives.
+// The seat that `join` gives goes only by that, and by which beat it is.
 proof fn seating_ignores_game(a: Room, b: Room, newcomer: GuestId, wish: Wish) {
   require identical(Room { ..a, game: b.game }, b)
   require every seat: Seat { a.is_dancing(seat) == b.is_dancing(seat) }
+  require a.game?.dance.beats_played == b.game?.dance.beats_played
 
   claim a.free_seat(wish) == b.free_seat(wish)
   claim a.house_seat(newcomer, wish) == b.house_seat(newcomer, wish)
   claim a.why_no_seat(newcomer, wish) == b.why_no_seat(newcomer, wish)
+}
+
+// So `join` gives the same refusal in both rooms, or makes the same change.
+proof fn joining_ignores_game(
+  a: World,
+  b: World,
+  newcomer: GuestId,
+  wish: Wish,
+  a_cue: Cue,
+  b_cue: Cue,
+) {
+  (a_next, b_next) = (a.after(:join(newcomer, wish), a_cue), b.after(:join(newcomer, wish), b_cue))
+
+  require identical(Room { ..a.room, game: b.room.game }, b.room)
+  require every seat: Seat { a.room.is_dancing(seat) == b.room.is_dancing(seat) }
+  require a.room.game?.dance.beats_played == b.room.game?.dance.beats_played
+
+  claim if (a_next, b_next) is (some(x), some(y)) {
+    x.refusal == y.refusal and identical(Room { ..x.room, game: b.room.game }, y.room)
+  }
+
+  maps_go_by_entries()
+  unfold Room.join
+  seating_ignores_game(a.room, b.room, newcomer, wish)
+  if (a_next, b_next) is (some(x), some(y)) {
+    prove x.refusal == y.refusal
+    prove x.room.seat_of(newcomer) == y.room.seat_of(newcomer)
+  }
 }
 
 spec fn Twins.house_holds_only_own_tool(self) -> Bool {

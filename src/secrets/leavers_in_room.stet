@@ -1,4 +1,5 @@
-// Proves that nobody gets to see both kinds of a floor's dirt by changing seats.
+// Proves that nobody gets to see both kinds of a floor's dirt by changing seats, or gets to
+// wreck a dance by cutting in and leaving.
 part of room
 
 // The tool that a guest has in the dance that's under way, or had when they left it.
@@ -34,6 +35,19 @@ pub proof fn newcomers_name_their_tools(world: World, act: Act, cue: Cue, guest:
       and next.room.is_dancing(seat)
       and world.room.seat_of(guest) != seat {
     act is :join(newcomer, wish) and newcomer == guest and wish.tool == seat.tool
+  } by {
+    cases act
+  }
+}
+
+// Once a seat has been cut in on, no command empties it, or offers it again on that beat.
+pub proof fn commands_keep_cut_ins(world: World, act: Act, cue: Cue, seat: Seat) {
+  require act is not :advance | :abandon(_), world.room.cut_ins.has(seat)
+
+  claim if world.after(act, cue) is some(next) {
+    next.room.cut_ins.has(seat)
+      and next.room.is_taken(seat)
+      and (next.room.had_cut_in_this_beat(seat) or not world.room.had_cut_in_this_beat(seat))
   } by {
     cases act
   }

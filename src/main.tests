@@ -832,6 +832,74 @@ test "a slow reader in a flood of news stays just if they answer the warning" wi
   })
 }
 
+// A client's system holds up to `size` bytes that its player has yet to read, and tells the server
+// that there's room for more only in steps of `step` bytes.
+data SystemBuffer { size: Int, step: Int }
+
+const system_buffers = [
+  SystemBuffer { size: 2000, step: 1000 },
+  SystemBuffer { size: 128_000, step: 96_000 },
+  SystemBuffer { size: 360_000, step: 360_000 },
+  SystemBuffer { size: 32_000_000, step: 2_000_000 },
+]
+
+// Reads 1,000 bytes a second until `end`, and answers each warning. Returns all that was read.
+fn read_steadily(socket: net.Conn, buffer: SystemBuffer, end: MonotonicTime) -> Text {
+  var arrived = List<u8>(), bytes_read = 0
+  while Clock.monotonic() < end {
+    room = buffer.size + bytes_read / buffer.step * buffer.step - arrived.size
+    arrived.reserve(min(room, 64 << 10))
+    expect Net.read_some(socket, edit arrived, room) is :ok(_)
+
+    from = max(bytes_read - warning.size + 1, 0)
+    bytes_read = min(bytes_read + 1000, arrived.size)
+    if arrived[from..bytes_read].contains(warning) { socket.add("look\n") }
+    _ = tasks.sleep(1s)
+  }
+
+  arrived[..bytes_read].utf8_lossy()
+}
+
+fn come_and_go(visits_a_second: Size, seconds: Size) {
+  start = Clock.monotonic()
+  for second in 1..=seconds {
+    _ = send("heckler", "join\nleave\n".repeat(visits_a_second))
+    sleep_until(start + 1s * second)
+  }
+}
+
+// Ann says `lines` and then only reads, while `flood` runs. She has to be warned, and to stay.
+fn expect_to_sit_through(lines: Str, buffer: SystemBuffer, flood: concurrent fn()) {
+  with_server(() => {
+    ann = net.connect("127.0.0.1", 8090)
+    ann.add(lines)
+    (heard, _) = tasks.all(
+      () => read_steadily(ann, buffer, Clock.monotonic() + 34m),
+      () => {
+        _ = tasks.sleep(1s)
+        flood()
+      },
+    )
+    expect heard.count(warning) == 1
+    expect heard.cut_text(warning).1?.contains("Here: A's broom") == true
+    expect walk_in("bob", "join a broom\n") == no_seat
+  })
+}
+
+test "a steady reader keeps their connection through eight minutes of flood" with scenarios {
+  set_time_limit(120s)
+  expect_to_sit_through("join\nready\n", system_buffers[1], () => {
+    come_and_go(visits_a_second: 150, seconds: 480)
+  })
+}
+
+test "a steady reader gets the warning in time, though a flood came just before it" with scenarios {
+  expect_to_sit_through("join\n", system_buffers[3], () => {
+    _ = tasks.sleep(24m + 30s)
+    come_and_go(visits_a_second: 1000, seconds: 10)
+  })
+}
+
 // One player, who times their own silence by what they send and see.
 type Patron { name: Text, silent_since: MonotonicTime, is_warned: Bool = false }
 

@@ -1,0 +1,79 @@
+// Floods two slow readers of the built server, since only real sockets have the system's own
+// buffers. It takes 34 minutes: PROGRAM=tmp/main PORT=7411 stet run slow/floods.stet
+import exec
+import net
+import settings
+import tasks
+
+const tick = 100ms
+const warning = "! You have been silent for 25 minutes."
+
+fn read_until(client: net.Conn, wanted: Str) -> Text {
+  var heard = ""
+  while not heard.contains(wanted) {
+    bytes = client.next() else panic("the server hung up on a guest who reads quickly")
+    heard.add(bytes.utf8_lossy())
+  }
+
+  heard
+}
+
+fn sleep_until(time: MonotonicTime) { _ = tasks.sleep(time - Clock.monotonic()) }
+
+// Reads some bytes on each tick, answers the warning, and has to be A's broom at the end.
+fn sit(port: net.Port, room: Str, lines: Str, bytes_per_tick: Int) {
+  player = net.connect("127.0.0.1", port)
+  player.add("join {room}\n{lines}")
+  start = Clock.monotonic()
+  var heard = List<u8>(), ticks = 0
+  while tick * ticks < 34m {
+    from = max(heard.size - warning.size + 1, 0)
+    if Net.read_some(player, edit heard, bytes_per_tick) is not :ok(_) {
+      panic("the server hung up on a player who was reading")
+    }
+
+    if heard[from..].contains(warning) {
+      Console.print("{room}: read the warning after {tick * ticks}")
+      player.add("look\n")
+    }
+
+    ticks += 1
+    sleep_until(start + tick * ticks)
+  }
+
+  if not heard.contains("! You fell behind") { panic("a player wasn't told of missing news") }
+  witness = net.connect("127.0.0.1", port)
+  witness.add("join {room} c\n")
+  if not read_until(witness, "> Say ready").contains("Here: A's broom") {
+    panic("a player who was reading lost their seat")
+  }
+}
+
+fn flood(port: net.Port, room: Str, start: MonotonicTime, ticks: Int, visits_per_tick: Int) {
+  sleep_until(start)
+  stranger = net.connect("127.0.0.1", port)
+  for at in 1..=ticks {
+    stranger.add("join {room}\nleave\n".repeat(visits_per_tick) + "figures\n")
+    _ = read_until(stranger, "after that.")
+    sleep_until(start + tick * at)
+  }
+}
+
+fn main() {
+  program = Env.get("PROGRAM") else panic("PROGRAM isn't set")
+  port = settings.port("PORT") else panic("PORT isn't set")
+  command = exec.any_program(program, ["--listen", "127.0.0.1:{port}"])
+  :started(server) = exec.start(command, exec.Start { output: :pipe, error: :inherit })
+    else panic("the server didn't start")
+  if Exec.stream(server, :output)?.next() is none { panic("the server didn't start") }
+
+  start = Clock.monotonic()
+  _ = tasks.all(
+    () => sit(port, "long-flood", "ready\n", bytes_per_tick: 200),
+    () => flood(port, "long-flood", start + 1s, ticks: 4800, visits_per_tick: 150),
+    () => sit(port, "late-flood", "", bytes_per_tick: 100),
+    () => flood(port, "late-flood", start + 24m + 30s, ticks: 50, visits_per_tick: 200),
+  )
+
+  if exec.stop(server, :term, 10s) is not :exited(0) { panic("the server didn't stop cleanly") }
+}

@@ -860,10 +860,10 @@ fn read_steadily(socket: net.Conn, buffer: SystemBuffer, end: MonotonicTime) -> 
   arrived[..bytes_read].utf8_lossy()
 }
 
-fn come_and_go(visits_a_second: Size, seconds: Size) {
+fn heckle_each_second(lines: Str, seconds: Size) {
   start = Clock.monotonic()
   for second in 1..=seconds {
-    _ = send("heckler", "join\nleave\n".repeat(visits_a_second))
+    _ = send("heckler", lines)
     sleep_until(start + 1s * second)
   }
 }
@@ -889,14 +889,37 @@ fn expect_to_sit_through(lines: Str, buffer: SystemBuffer, flood: concurrent fn(
 test "a steady reader keeps their connection through eight minutes of flood" with scenarios {
   set_time_limit(120s)
   expect_to_sit_through("join\nready\n", system_buffers[1], () => {
-    come_and_go(visits_a_second: 150, seconds: 480)
+    heckle_each_second("join\nleave\n".repeat(150), seconds: 480)
   })
 }
 
 test "a steady reader gets the warning in time, though a flood came just before it" with scenarios {
   expect_to_sit_through("join\n", system_buffers[3], () => {
     _ = tasks.sleep(24m + 30s)
-    come_and_go(visits_a_second: 1000, seconds: 10)
+    heckle_each_second("join\nleave\n".repeat(1000), seconds: 10)
+  })
+}
+
+// Each makes about 4 KB of news for A's broom.
+table Racket | round: Str                                   | rounds: Size {
+  visits     | "join\nleave\n"                              | 100
+  house      | "join\ninvite b\ninvite c\ndismiss\nleave\n" | 15
+  last_calls | "join b\ninvite\ninvite c\nready\nleave\n"   | 24
+}
+
+type Minute = Int where 0 <= it <= 29
+type Loudness = Int where 1 <= it <= 12
+
+test "whatever the flood, and whenever it comes, a steady reader is warned in time and stays" (
+  racket: Racket,
+  loudness: Loudness,
+  minutes_to_spare: Minute,
+  buffer: u8,
+) with scenarios {
+  set_time_limit(120s)
+  expect_to_sit_through("join\n", system_buffers[buffer % 4], () => {
+    _ = tasks.sleep(29m - 1m * minutes_to_spare)
+    heckle_each_second(racket.round.repeat(racket.rounds * loudness), seconds: 120 / loudness)
   })
 }
 

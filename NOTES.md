@@ -1,7 +1,10 @@
 # Notes
 
 ## Open questions about the spec
-None.
+- **Do a warning's five minutes count from when it's sent, or from when it's read?** Taken as sent, since
+  the server can't see it being read. After a flood, a reader of 1,000 bytes a second has about four.
+- **Do my own replies count as a flood?** Taken as no, so they're never slowed. A slow reader who asks for
+  over 500 bytes a second of them, for long enough, can still fall too far behind to be warned in time.
 
 ## Rules that must always hold
 1. My partner and I finish every beat on neighboring squares, or we both stay where we were.
@@ -12,7 +15,7 @@ None.
    chose it, and nobody learns my choice until the beat is over.
 6. We score for just the squares that we cleaned and the figures that we really danced.
 7. A dancer who goes quiet or hangs up can't stop the music for the rest of us.
-8. However much news other players cause, it doesn't cost me my connection while I keep reading.
+8. While I read 1,000 bytes a second and answer my warnings, no amount of news costs me my seat.
 9. I'm never disconnected for silence without five minutes' warning, or within 30 minutes of the start
    of my dance.
 10. A player who stays silent can't keep a seat for ever.
@@ -94,8 +97,12 @@ None.
   the dance, there's no score.
 - Someone who sits out hears the steps and the scores, but sees no dirt. Dancers aren't told when
   onlookers come and go.
-- A connection is closed after a line of over 256 bytes, or a minute in which it reads none of the
+- A connection is closed after a line of over 256 bytes, or ten minutes in which it takes none of the
   output that's waiting. A mistyped line is only refused.
-- Someone who falls 64 KiB behind misses the older half of it, and is told so. They never miss a
-  warning of silence.
+- News is paced: 55,000 bytes at once, and then 500 a second. Of what has to wait, only the newest half
+  to one KiB is kept, and the player is told of the gap. Starting a dance gives back 1 KiB.
+- Replies, warnings and a dancer's own dance aren't paced. News that's waiting goes out just ahead of
+  them, from a reserve of 5,000 more bytes. If that's spent, it's skipped, and the notice comes later.
+- Someone whose connection is blocked, and who falls 64 KiB further behind, misses the older half of
+  that, and is told so. They never miss a warning of silence.
 - The hall admits up to about 1,600 guests for each GiB of memory, and tells the next that it's full.

@@ -5,7 +5,7 @@ import tasks
 import ./commands { Command }
 import ./game { Seeds }
 import ./help
-import ./outbox { Outbox }
+import ./outbox { Outbox, Parcel, Urgency }
 import ./room { Cue, GuestId, Mail, Refusal, Room }
 import ./seats { Seat, Wish }
 import ./silence { Silence }
@@ -17,7 +17,9 @@ const dismissal = "! You have been silent for too long. Good night.\n"
 pub shared port Shared = SharedState<Hall>
 
 data Place { room: Text, seat: Seat }
-data Guest { silence: Silence, outbox: Outbox = Outbox.new(), place: Place? = none }
+data Guest { silence: Silence, outbox: Outbox, place: Place? = none }
+
+fn Guest.is_due(self, now: MonotonicTime) -> Bool { @silence.is_due(now) or @outbox.is_due(now) }
 
 // A room lasts only while a person is in it, so the listener's limit on connections bounds both
 // tables.
@@ -37,13 +39,14 @@ pub fn new(beat_time: Duration) -> SharedState<Hall> {
   shared_state.new(Hall { beat_time }, Hall.visit_tables)
 }
 
-// Wakes a guest's task when there's something in its outbox, or its silence is due.
+// Wakes a guest's task when there's something in its outbox, or its silence or held news is due.
 pub fn doorbell(guest: GuestId) -> tasks.Notify { output_added.derive(Int(guest)) }
 
 pub fn Hall.arrive(edit self) -> GuestId {
   @arrivals += 1
   guest = GuestId(@arrivals)
-  @guests.put(guest, Guest { silence: Silence.new(Clock.monotonic()) })
+  now = Clock.monotonic()
+  @guests.put(guest, Guest { silence: Silence.new(now), outbox: Outbox.new(now) })
   guest
 }
 
@@ -75,6 +78,7 @@ pub fn Hall.run(edit self, edit tx: Tx, guest: GuestId, command: Command) fails 
   claim before Room.new(name) { command is :join(asked_for, _) and name == asked_for }
 
   var mail = Mail.new()
+  mail.urgent_for.push(guest)
   acknowledge(edit mail, guest, command)
   match command {
     :join(name, wish) => @join(edit mail, guest, name, wish)
@@ -172,8 +176,14 @@ fn Hall.advance(edit self, edit mail: Mail, room: Str) {
   cue = Cue { now: Clock.monotonic(), beat_time: @beat_time, seeds, chance: new_seed() }
   were_dancing = @rooms.at(room).dancing_guests()
   @rooms.at_to_edit(room).advance(edit mail, cue)
+
+  // A dancer can't be flooded. They hear nothing of onlookers, and of one cut-in per seat and beat.
+  mail.urgent_for.extend(were_dancing)
   for guest in @rooms.at(room).dancing_guests() {
-    if not were_dancing.has(guest) { @restart_silence(guest) }
+    if were_dancing.has(guest) { continue }
+    mail.urgent_for.push(guest)
+    @restart_silence(guest)
+    @guests.at_to_edit(guest).outbox.allow_for_dance(cue.now)
   }
 }
 
@@ -184,7 +194,7 @@ pub fn Hall.due_rooms(self, now: MonotonicTime) -> List<Text> {
 }
 
 pub fn Hall.due_guests(self, now: MonotonicTime) -> List<GuestId> {
-  @guests.keys_where((_, guest) => guest.silence.is_due(now))
+  @guests.keys_where((_, guest) => guest.is_due(now))
 }
 
 pub fn Hall.can_dance(self, name: Str) -> Bool {
@@ -208,46 +218,55 @@ pub fn Hall.abandon_dance(edit self, edit tx: Tx, name: Str) {
 
 fn Hall.deliver(edit self, edit tx: Tx, mail: Mail) {
   // A letter goes to nobody but the guest that it's addressed to.
-  claim before Hall.tell(_, _, guest, text) {
+  claim before Hall.tell(_, _, guest, text, _) {
     mail.letters.any(letter => letter.to == guest and letter.text == text)
   }
 
-  for letter in mail.letters { @tell(edit tx, letter.to, letter.text) }
+  for letter in mail.letters {
+    urgency: Urgency = if mail.urgent_for.has(letter.to) { :urgent } else { :paced }
+    @tell(edit tx, letter.to, letter.text, urgency)
+  }
 }
 
-pub fn Hall.tell(edit self, edit tx: Tx, guest: GuestId, text: Str) {
-  claim before Outbox.add(_, added) { added == text }
+pub fn Hall.tell(edit self, edit tx: Tx, guest: GuestId, text: Str, urgency: Urgency) {
+  claim before Outbox.add(_, added, _, _) { added == text }
 
-  @guests.at_to_edit(guest).outbox.add(text)
+  @guests.at_to_edit(guest).outbox.add(text, urgency, Clock.monotonic())
   tx.wake_all(doorbell(guest))
 }
 
 pub fn Hall.has_output(self, guest: GuestId) -> Bool {
-  @guests.at(guest).outbox.text != "" or @guests.at(guest).silence.is_due(Clock.monotonic())
+  @guests.at(guest).outbox.text != "" or @guests.at(guest).is_due(Clock.monotonic())
 }
 
 // A warning is added only as the outbox is taken, or a flood of news could push it out.
-pub fn Hall.take_outbox(edit self, edit tx: Tx, guest: GuestId) -> Outbox {
+pub fn Hall.take_outbox(edit self, edit tx: Tx, guest: GuestId) -> Parcel {
   claim Silence.judge.calls.size == 1
   claim before Silence.judge(judged, now) {
     (old @guests).get(guest)?.silence == judged and Clock.monotonic returned now
   }
 
-  claim if Silence.judge returned :let_be { (old @guests).get(guest)?.outbox == result }
+  claim if Silence.judge returned :let_be {
+    (old @guests).get(guest)?.outbox is some(waiting)
+      and result.is_last == waiting.is_last
+      and (result.text == waiting.text or (waiting.text == "" and result.text == waiting.held))
+  }
+
   claim if Silence.judge returned :warn { result.is_last or result.text.ends_with(silence_warning) }
   claim if Silence.judge returned :dismiss { result.is_last }
   claim before Outbox.close(_, last_words) {
     Silence.judge returned :dismiss and last_words == dismissal
   }
 
-  match @guests.at_to_edit(guest).silence.judge(Clock.monotonic()) {
+  time = Clock.monotonic()
+  match @guests.at_to_edit(guest).silence.judge(time) {
     :let_be => {}
-    :warn => @guests.at_to_edit(guest).outbox.add(silence_warning)
+    :warn => @guests.at_to_edit(guest).outbox.add(silence_warning, :urgent, time)
     :dismiss => {
       @unseat(edit tx, guest)  // No dance may start for them while the goodbye is on its way.
       @guests.at_to_edit(guest).outbox.close(dismissal)
     }
   }
 
-  replace(edit @guests.at_to_edit(guest).outbox, Outbox.new())
+  @guests.at_to_edit(guest).outbox.drain(time)
 }

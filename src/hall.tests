@@ -14,7 +14,7 @@ test "a guest who falls behind keeps their connection, and the newest news" {
   var hall = Hall { beat_time: 30s }, tx = Tx.for_test()
   guest = hall.arrive()
   lines = List.filled_by(100, at => "{at.zero_pad(1023)}\n")
-  for line in lines { hall.tell(edit tx, guest, line) }
+  for line in lines { hall.tell(edit tx, guest, line, :urgent) }
 
   outbox = hall.take_outbox(edit tx, guest)
   expect not outbox.is_last
@@ -70,5 +70,21 @@ test "a dance remembers a leaver who is still connected, and doesn't pile up tho
     hall.run(edit tx, visitor, :join("attic", Wish { team: :a, tool: :mop }))
     hall.depart(edit tx, visitor)
     expect hall.rooms.at("attic").leavers.keys() == [mop, visitor]
+  }
+}
+
+test "players who start one dance after another, however quickly, miss no news" {
+  var hall = Hall { beat_time: 30s }, tx = Tx.for_test()
+  guests = List.filled_by(6, _ => hall.arrive())
+  round: List<Command> = [:join("attic", Wish {}), :ready, :leave]
+  for _ in 0..400 {
+    for command in round {
+      for guest in guests { hall.run(edit tx, guest, command) }
+    }
+
+    for guest in guests {
+      text = hall.take_outbox(edit tx, guest).text
+      expect text.count(" is ready.\n") == 6 and not text.contains("fell behind")
+    }
   }
 }

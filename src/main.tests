@@ -221,6 +221,7 @@ test "a stranger who comes and goes can't cost a waiting player their seat" with
     _ = send("ann", "join\nready\n")
 
     heckle()  // Ann's link is too slow for any of this to reach her yet.
+    wait(3s)  // The last of a flood is paced.
     expect receive("ann").ends_with("A's mop has arrived.\nA's mop has left.\n")
     expect send("ann", "look\n").starts_with("Here: A's broom (ready).\n")
   })
@@ -816,12 +817,12 @@ test "a slow reader in a flood of news stays just if they answer the warning" wi
     start = Clock.monotonic()
     answer = each("look\n", "lo")
     ann = net.connect("127.0.0.1", 8090)  // A named connection can't write without reading.
-    ann.add("join\nready\n")
+    ann.add("join\nready\n" + "help\n".repeat(20))  // With these, a flood fills her socket.
     sleep_until(start + 30m - 10s)
     heckle()
     ann.add(answer)
 
-    // The server is held up in a write until her time has passed, and always has more to send.
+    // The server is held up in a write until her time has passed, and then has more to send.
     for _ in 0..6 {
       _ = tasks.sleep(20s)
       _ = ann.next()
@@ -897,6 +898,26 @@ test "a steady reader gets the warning in time, though a flood came just before 
   expect_to_sit_through("join\n", system_buffers[3], () => {
     _ = tasks.sleep(24m + 30s)
     heckle_each_second("join\nleave\n".repeat(1000), seconds: 10)
+  })
+}
+
+test "a steady reader who has asked for a lot keeps their connection through a flood"
+    with scenarios {
+  expect_to_sit_through("join\n" + "help\n".repeat(350), each(system_buffers), heckle)
+}
+
+test "a dance that comes just after a flood is neither delayed nor cut" with scenarios {
+  with_ann_and_house(() => {
+    _ = send("bob", "join a\nready\n")
+    heckle()
+    for player in ["ann", "bob"] { _ = receive(player) }
+    expect send("ann", "ready\n").ends_with("swap hold\n")
+    expect receive("bob").ends_with("Wait for the beat.\n")
+
+    _ = send("ann", "hold\n")
+    transcripts = tasks.map(["ann", "bob"], player => hold_to_the_end(player))
+    expect transcripts[1].count(" of 12, ") == 35
+    expect transcripts.all(heard => not heard.contains("! ") and not heard.contains("misses"))
   })
 }
 

@@ -1,5 +1,5 @@
 // Keeps the music going in rooms where somebody has gone quiet, and wakes the task of each guest
-// whose silence is due.
+// whose silence or held news is due.
 import shared_state
 import tasks
 import ./hall { Shared }

@@ -14,7 +14,11 @@ const last_call = 30s  // How long two ready couples wait for the rest of the ro
 pub type GuestId = distinct Int
 
 pub data Letter { to: GuestId, text: Text }
-pub type Mail { pub readonly letters: List<Letter> = [] }
+
+pub type Mail {
+  pub readonly letters: List<Letter> = [],
+  pub urgent_for: List<GuestId> = [],  // The hall doesn't pace these guests' letters.
+}
 
 pub fn Mail.new() -> Mail { Mail {} }
 

@@ -15,6 +15,9 @@ const not_understood = "! I don't know that one. Say help.\n"
 pub const options: listener.Options = listener.Options {
   // The listener mustn't drop a guest for silence, since it gives no warning. The hall does that.
   idle_timeout: forever,
+  // A client's system may report its reading in steps of 360 KB, which take the slowest reader six
+  // minutes.
+  write_timeout: 10m,
   evict_when_full: :never,
   shutdown_timeout: 4s,
   files_per_connection: 0,
@@ -76,7 +79,7 @@ fn handle_line(guest: GuestId, line: [u8]) {
 }
 
 fn tell(guest: GuestId, text: Str) {
-  shared_state.change(Shared, (state, tx) => state.tell(edit tx, guest, text))
+  shared_state.change(Shared, (state, tx) => state.tell(edit tx, guest, text, :urgent))
 }
 
 pub fn send_goodbye(socket: net.Conn, reason: listener.EndReason) {

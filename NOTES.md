@@ -5,6 +5,8 @@
   the server can't see it being read. After a flood, a reader of 1,000 bytes a second has about four.
 - **Do my own replies count as a flood?** Taken as no, so they're never slowed. A slow reader who asks for
   over 500 bytes a second of them, for long enough, can still fall too far behind to be warned in time.
+- **Has someone stopped reading if their system still takes their output?** Taken as no, since the server
+  can't tell. So a client that reads nothing and sends blank lines keeps its seat in a quiet room.
 
 ## Rules that must always hold
 1. My partner and I finish every beat on neighboring squares, or we both stay where we were.

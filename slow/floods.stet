@@ -1,5 +1,6 @@
-// Floods two slow readers of the built server, since only real sockets have the system's own
-// buffers. It takes 34 minutes: PROGRAM=tmp/main PORT=7411 stet run slow/floods.stet
+// Floods two slow readers of the built server, and one who has stopped, since only real sockets
+// have the system's own buffers. It takes 34 minutes:
+//   PROGRAM=tmp/main PORT=7411 stet run slow/floods.stet
 import exec
 import net
 import settings
@@ -42,11 +43,30 @@ fn sit(port: net.Port, room: Str, lines: Str, bytes_per_tick: Int) {
   }
 
   if not heard.contains("! You fell behind") { panic("a player wasn't told of missing news") }
+  if not has_broom(port, room) { panic("a player who was reading lost their seat") }
+}
+
+// The flood takes a few minutes to fill this player's buffer, and then they have ten more.
+fn talk_without_reading(port: net.Port, room: Str) {
+  player = net.connect("127.0.0.1", port)
+  player.add("join {room}\n")
+  for minute in 1..=20 {
+    _ = tasks.sleep(1m)
+    if not has_broom(port, room) {
+      if minute <= 10 { panic("a player was dropped too soon for not reading") }
+      return Console.print("{room}: lost the seat within {minute} minutes")
+    }
+
+    _ = Net.write(player, "\n")
+  }
+
+  panic("a player who had stopped reading kept their seat")
+}
+
+fn has_broom(port: net.Port, room: Str) -> Bool {
   witness = net.connect("127.0.0.1", port)
   witness.add("join {room} c\n")
-  if not read_until(witness, "> Say ready").contains("Here: A's broom") {
-    panic("a player who was reading lost their seat")
-  }
+  read_until(witness, "> Say ready").contains("Here: A's broom")
 }
 
 fn flood(port: net.Port, room: Str, start: MonotonicTime, ticks: Int, visits_per_tick: Int) {
@@ -73,6 +93,8 @@ fn main() {
     () => flood(port, "long-flood", start + 1s, ticks: 4800, visits_per_tick: 150),
     () => sit(port, "late-flood", "", bytes_per_tick: 100),
     () => flood(port, "late-flood", start + 24m + 30s, ticks: 50, visits_per_tick: 200),
+    () => talk_without_reading(port, "unread-flood"),
+    () => flood(port, "unread-flood", start + 1s, ticks: 4800, visits_per_tick: 10),
   )
 
   if exec.stop(server, :term, 10s) is not :exited(0) { panic("the server didn't stop cleanly") }

@@ -1092,6 +1092,25 @@ test "a dancer who stops reading holds up nobody else" with scenarios {
   })
 }
 
+test "a player who stops reading has their seat for ten minutes, though they keep talking"
+    with scenarios {
+  with_server(() => {
+    ann = net.connect("127.0.0.1", 8090)
+    ann.add("join\n")
+    heckle_each_second("join\nleave\n".repeat(100), seconds: 45)
+    for _ in 0..9 {
+      wait(1m)
+      ann.add("\n")
+    }
+
+    expect walk_in("bob", "join a broom\n") == no_seat
+    wait(1m)
+    _ = Net.write(ann, "\n")
+    wait(1s)
+    expect send("bob", "join a broom\n").starts_with("You are A's broom")
+  })
+}
+
 // The next tests run the server twice, with only a secret changed, and compare all that the players
 // are sent. So they cover the hall and the connections, where the proofs in secrets/ stop.
 

@@ -12,12 +12,14 @@ import ./room { GuestId, Refusal }
 const max_line_size = 256
 const not_understood = "! I don't know that one. Say help.\n"
 
+// A client's system may report its reading in steps of 360 KB, which take the slowest reader six
+// minutes.
+const max_stall = 10m
+
 pub const options: listener.Options = listener.Options {
   // The listener mustn't drop a guest for silence, since it gives no warning. The hall does that.
   idle_timeout: forever,
-  // A client's system may report its reading in steps of 360 KB, which take the slowest reader six
-  // minutes.
-  write_timeout: 10m,
+  write_timeout: max_stall,
   evict_when_full: :never,
   shutdown_timeout: 4s,
   files_per_connection: 0,
@@ -34,6 +36,18 @@ fn depart(guest: GuestId) {
   shared_state.change(Shared, (state, tx) => state.depart(edit tx, guest))
 }
 
+// How much output a client's system has taken, and when it last took some or had none waiting.
+type Uptake { bytes: Int = 0, time: MonotonicTime }
+
+// The write timeout isn't enough, since paced news could take hours to block a write.
+fn Uptake.has_stalled(edit self, socket: net.ConnId) -> Bool {
+  waiting = Net.unacked_bytes(socket)
+  bytes = Net.bytes_written(socket) - waiting
+  now = Clock.monotonic()
+  if waiting == 0 or bytes != @bytes { self = Uptake { bytes, time: now } }
+  now - @time >= max_stall
+}
+
 pub fn handle_connection(edit connection: listener.Connection) {
   // This task adds only fixed words to what the hall says, so they can't spell out a secret.
   claim before tell(_, text) {
@@ -46,11 +60,19 @@ pub fn handle_connection(edit connection: listener.Connection) {
     any Hall.take_outbox returned outbox { sent == outbox.text.bytes }
   }
 
-  claim never uses network except [listener.Connection.send, listener.Connection.read_line_or]
+  claim never uses network except [
+    listener.Connection.send,
+    listener.Connection.read_line_or,
+    Net.unacked_bytes,
+    Net.bytes_written,
+  ]
 
   visit = Visit { guest: shared_state.change(Shared, (state, _) => state.arrive()) }
   tell(visit.guest, help.welcome)
+  var uptake = Uptake { time: Clock.monotonic() }
   loop {
+    if uptake.has_stalled(connection.socket) { fail listener.EndReason.aborted }
+
     outbox = shared_state.change(Shared, (state, tx) => state.take_outbox(edit tx, visit.guest))
     connection.send(outbox.text)
     if outbox.is_last { return }

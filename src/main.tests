@@ -346,6 +346,17 @@ test "two house couples don't dance until a person's couple is ready" with scena
   })
 }
 
+test "look tells a ready player with two house couples that they need a partner" with scenarios {
+  with_server(() => {
+    for line in ["join\n", "invite b\n", "invite c\n", "ready\n"] { _ = send("ann", line) }
+    expect send("ann", "look\n")
+      == "Here: A's broom (ready), B's broom (house), B's mop (house), "
+        + "C's broom (house), C's mop (house).\n"
+        + "A dance needs a person in a ready couple.\n> Short of dancers? Say invite.\n"
+    expect send("ann", "invite\n").contains("The music starts")
+  })
+}
+
 test "the house stops when the last person leaves the dance, and goes with the room"
     with scenarios {
   with_server(() => {

@@ -382,6 +382,40 @@ test "whatever the players did, a room truly says if a dance is coming" (events:
   }
 }
 
+type Sitter = nobody | house | person | ready_person
+
+test "however the seats are filled, look gives the true reason to wait, and says when to invite" {
+  couples = Team.all.map(_ => [each(Sitter.all), each(Sitter.all)])
+  var room = Room.new("attic"), mail = Mail.new()
+  for guest, seat in all_seats() {
+    sitter = couples[Int(seat.team)][Int(seat.tool)]
+    if sitter is :house { room.house.add(seat) }
+    if sitter is :person | :ready_person {
+      room.members[seat] = Member { guest: GuestId(guest), is_ready: sitter is :ready_person }
+    }
+  }
+
+  room.advance(edit mail, cue)
+  if room.game is not none { return }
+
+  complete = couples.filter(couple => not couple.has(:nobody))
+  ready = complete.filter(couple => not couple.has(:person))
+  reason = if ready.size < 2 {
+    "A dance needs two couples who are ready."
+  } else if ready.all(couple => couple == [:house, :house]) {
+    "A dance needs a person in a ready couple."
+  } else {
+    "Last call! The couples who are ready start within 30s."
+  }
+
+  for seat in room.members.keys() {
+    view = room.view(seat)
+    expect view.lines()[1] == reason
+    expect view.contains("> Short of dancers? Say invite.")
+      == (complete.size < 2 or couples[Int(seat.team)].has(:nobody))
+  }
+}
+
 test "whatever the players did, the house misses no beat, and only a person is waited for" (
   events: List<Event>,
 ) {

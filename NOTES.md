@@ -62,8 +62,9 @@
 - During a dance, plain `invite` fills only my partner's seat, even if I'm an onlooker. The other forms
   and `dismiss` are refused. A stand-in plays from the current beat, and stays afterward. The leaver's
   choice stands, and so does the deadline.
-- House dancers are announced as people are, by letter and broom first. Between dances, a room with
-  fewer than two complete couples suggests `invite`.
+- House dancers are announced as people are, by letter and broom first. Between dances, a room suggests
+  `invite` if it has fewer than two complete couples, or my partner's seat is empty.
+- If two couples are ready and neither has a person, I'm told that a dance needs a person in one.
 - On a first or second beat, a house dancer plays the first step of the best way to finish the bar with
   clear steps. A way is worth its figure's points. A mop adds 3 for each spill. A broom adds 1 for each
   square that it sweeps and 3 for each swept one that its partner mops, and takes off 2 for new mud.

@@ -302,13 +302,15 @@ fn Room.roll_call(self, seat: Seat, is_under_way: Bool) -> Text {
     "A dance is under way."
   } else if @deadline is not none and @can_dance() {  // A newcomer may have just put it off.
     "Last call! The couples who are ready start within {last_call}."
+  } else if @ready_teams().size >= 2 and not @can_dance() {
+    "A dance needs a person in a ready couple."
   } else {
     "A dance needs two couples who are ready."
   }
 
   prompt = if @is_ready(seat) { "" } else { "> Say ready to be in the next dance.\n" }
-  is_short = not is_under_way and Team.all.count(team => @seats_taken(team) == 2) < 2
-  hint = if is_short { "> Short of dancers? Say invite.\n" } else { "" }
+  is_short = Team.all.count(team => @seats_taken(team) == 2) < 2 or not @is_taken(seat.partner())
+  hint = if is_short and not is_under_way { "> Short of dancers? Say invite.\n" } else { "" }
   "Here: {names.join(", ")}.\n{status}\n{prompt}{hint}"
 }
 

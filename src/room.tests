@@ -364,6 +364,7 @@ test "an onlooker who is ready gets the next dance with the house, and then the 
     "The music starts for B and C. The mops lead.",
     "The music ends.",
   ]
+  expect not mail.text_for(0).contains("A dance needs a person")
 }
 
 test "whatever the players did, a room truly says if a dance is coming" (events: List<Event>) {

@@ -115,6 +115,8 @@ spec fn Room.gives_way(self, seat: Seat, guest: GuestId) -> Bool {
 }
 
 fn Room.had_cut_in_this_beat(self, seat: Seat) -> Bool {
+  claim if result { @cut_ins.has(seat) }
+
   @game is some(game) and @cut_ins.get(seat) == game.dance.beats_played
 }
 

@@ -373,12 +373,14 @@ test "whatever the players did, a room truly says if a dance is coming" (events:
   elapsed = room.go_through(edit mail, events)
   is_under_way = room.game is not none
   views = room.members.keys().filter(seat => not room.is_dancing(seat)).map(seat => room.view(seat))
+  lacking = if room.ready_teams().size < 2 { "two couples" } else { "a person" }
 
   room.advance(edit mail, after(elapsed + 30s))
   is_coming = not is_under_way and room.game is not none
   for view in views {
     expect view.contains("A dance is under way.") == is_under_way
-    expect view.contains("A dance needs two couples") == (not is_under_way and not is_coming)
+    expect view.contains("A dance needs {lacking}") == (not is_under_way and not is_coming)
+    expect view.contains("A dance needs") == view.contains("A dance needs {lacking}")
     expect view.contains("Last call!") == is_coming
   }
 }

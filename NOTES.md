@@ -102,8 +102,8 @@
   onlookers come and go.
 - A connection is closed after a line of over 256 bytes, or ten minutes in which it takes none of the
   output that's waiting. A mistyped line is only refused.
-- News is paced: 55,000 bytes at once, and then 500 a second. Of what has to wait, only the newest half
-  to one KiB is kept, and the player is told of the gap. Starting a dance gives back 1 KiB.
+- News is paced: 55,000 bytes at once, and then 500 a second. Of what has to wait, only the newest 1 to
+  2 KiB is kept, and the player is told of the gap. Starting a dance gives back 2 KiB.
 - Replies, warnings and a dancer's own dance aren't paced. News that's waiting goes out just ahead of
   them, from a reserve of 5,000 more bytes. If that's spent, it's skipped, and the notice comes later.
 - Someone whose connection is blocked, and who falls 64 KiB further behind, misses the older half of

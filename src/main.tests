@@ -221,7 +221,7 @@ test "a stranger who comes and goes can't cost a waiting player their seat" with
     _ = send("ann", "join\nready\n")
 
     heckle()  // Ann's link is too slow for any of this to reach her yet.
-    wait(3s)  // The last of a flood is paced.
+    wait(5s)  // The last of a flood is paced.
     expect receive("ann").ends_with("A's mop has arrived.\nA's mop has left.\n")
     expect send("ann", "look\n").starts_with("Here: A's broom (ready).\n")
   })

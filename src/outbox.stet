@@ -9,8 +9,11 @@ import rate_limit { Bucket, BucketLimit }
 const pace = BucketLimit { n: 500, per: 1s, burst: 60_000 }
 const reserve = 5000  // This much of the burst is saved for news that has urgent text behind it.
 
-const max_size = 64 << 10      // Half of this holds all the screens of one dance.
-const max_held_size = 1 << 10  // Half of this holds the longest piece of news, a dance's scores.
+// A flood goes out in pieces of at least half this size. If they were under 1 KiB, Linux would take
+// them by the megabyte for a client that had stopped reading, and the server couldn't tell.
+const max_held_size = 2 << 10
+
+const max_size = 64 << 10  // Half of this holds all the screens of one dance.
 const gap = "! You fell behind, and missed some news.\n"
 
 // Text may be urgent only if its reader decides how much of it there is.

@@ -31,9 +31,9 @@ fn flooded_outbox() -> Outbox {
   outbox
 }
 
-test "the end of a flood follows within two seconds, or ahead of whatever can't wait" {
+test "the end of a flood follows within five seconds, or ahead of whatever can't wait" {
   var outbox = flooded_outbox()
-  (wait, ending) = each((2s, ""), (0s, "reply\n"), (0s, "Good night.\n"))
+  (wait, ending) = each((5s, ""), (0s, "reply\n"), (0s, "Good night.\n"))
   if ending == "reply\n" { outbox.add(ending, :urgent, start) }
   if ending == "Good night.\n" { outbox.close(ending) }
 

@@ -2,24 +2,19 @@
 import net
 import random
 import tasks
-import server/scenarios {
-  checkpoint, close, run_command, send_sigterm, wait, write_bytes, write_bytes_until,
-}
+import server/scenarios { checkpoint, close, run_command, send_sigterm, wait, write_bytes }
 import ./help
 import ./referee { Referee }
 import ./repertoire { every_kind_of_line }
 import ./screens { dancers_in, marks_in }
-
-fn with_server(scenario: fn()) {
-  scenarios.run(main, settings: ["--listen", "127.0.0.1:8090"], scenario)
+import ./scenes/players {
+  arrivals, dance_beat, dismissal, four, heard_until, hold_to_the_end, moves, no_seat, receive,
+  seat_and_ready, send, six, sleep_until, spin_to_the_end, walk_in, warning, with_ann_and_house,
 }
 
-// Sends text on the named connection, which stays open, and returns what arrives soon after.
-fn send(connection: Str, text: Str) -> Text {
-  write_bytes(connection, text, 200ms).bytes().utf8_lossy()
+pub fn with_server(flags: Str = "", scenario: fn()) {
+  scenarios.run(main, settings: "--listen 127.0.0.1:8090 {flags}".words().list(), scenario)
 }
-
-fn receive(connection: Str) -> Text { send(connection, "") }
 
 test "players are seated in couples, and hear only of their own room" with scenarios {
   with_server(() => {
@@ -90,43 +85,6 @@ test "a shutdown says good night, and doesn't wait for players" with scenarios {
     expect checkpoint().at - since.at < 1000
     expect receive("ann") == "! The hall is closing. Good night.\n"
   })
-}
-
-const four = ["a broom", "a mop", "b broom", "b mop"]
-const six = ["a broom", "a mop", "b broom", "b mop", "c broom", "c mop"]
-const moves = ["n", "e", "s", "w", "cw", "ccw", "swap"]
-
-// Each player's connection is named for the seat that they ask for.
-fn seat_and_ready(players: [Str]) {
-  for player in players { _ = send(player, "join {player}\n") }
-  for player in players { _ = send(player, "ready\n") }
-  for player in players { _ = receive(player) }
-}
-
-// Steps away from the wall in the first bar, and then only turns. Returns all that was heard.
-fn spin_to_the_end(player: Str) -> Text {
-  inward = match player[0] {
-    'a' => "e"
-    'b' => "w"
-    else => "s"
-  }
-
-  var heard = "", line = "look\n"
-  while not heard.contains("The music ends.") {
-    text = send(player, line)
-    heard.add(text)
-    step = if heard.contains("Bar 2 ") {
-      "cw"
-    } else if heard.contains("second beat") {
-      "hold"
-    } else {
-      inward
-    }
-
-    line = if text.ends_with("swap hold\n") { "{step}\n" } else { "" }
-  }
-
-  heard
 }
 
 test "three couples who all play at once dance to the end" with scenarios {
@@ -228,8 +186,8 @@ test "a stranger who comes and goes can't cost a waiting player their seat" with
 }
 
 test "a beat waits as long as --beat says, or else 30 seconds" with scenarios {
-  (flag, beat_time) = each(("--beat 5s", 5s), ("", 30s), ("--beat 5m", 5m))
-  scenarios.run(main, settings: "--listen 127.0.0.1:8090 {flag}".words().list(), () => {
+  (flags, beat_time) = each(("--beat 5s", 5s), ("", 30s), ("--beat 5m", 5m))
+  with_server(flags, () => {
     seat_and_ready(four[..3])
     expect send("b mop", "join\nready\n").contains("A beat waits up to {beat_time} for its steps.")
     for next in ["second", "third"] {
@@ -249,8 +207,6 @@ test "the server won't start with a beat of under a second or over five minutes"
 }
 
 const no_seat_to_fill = "! There's no seat to fill.\n"
-
-fn arrivals(seats: [Str]) -> Text { seats.map(seat => "{seat} (house) has arrived.\n").join("") }
 
 test "a lone player is told of invite, which makes up two couples" with scenarios {
   with_server(() => {
@@ -424,22 +380,6 @@ test "an onlooker may invite a partner for the next dance, and the dancers aren'
     expect receive("a mop") == ""
     expect dance_beat(0, ["e", "w"]).contains("\nA glides east.\nB glides west.\nBar 1")
   })
-}
-
-const no_seat = "! No such seat is free. Ask for another, or another room.\n"
-
-// Ann is A's broom, and the house has A's mop and both of B's seats.
-fn with_ann_and_house(scenario: fn()) {
-  with_server(() => {
-    for line in ["join\n", "invite\n"] { _ = send("ann", line) }
-    scenario()
-  })
-}
-
-// Connects, and returns the reply to a first line.
-fn walk_in(player: Str, line: Str) -> Text {
-  expect receive(player) == help.welcome
-  send(player, line)
 }
 
 fn giving_way(seat: Str) -> Text { "{seat} (house) has left.\n{seat} has arrived.\n" }
@@ -672,11 +612,6 @@ test "a dancer can't wreck a rival house couple" with scenarios {
   })
 }
 
-const warning = "! You have been silent for 25 minutes. Say look within 5 more to stay.\n"
-const dismissal = "! You have been silent for too long. Good night.\n"
-
-fn sleep_until(time: MonotonicTime) { _ = tasks.sleep(time - Clock.monotonic()) }
-
 test "a player who has waited almost half an hour gets to dance" with scenarios {
   with_server(() => {
     start = Clock.monotonic()
@@ -706,11 +641,6 @@ test "half an hour of silence costs a player their connection and their seat" wi
     expect receive("ann") == dismissal
     expect send("bob", "join\n").contains("You are A's broom in ballroom.\n")
   })
-}
-
-// Returns all that arrives from now until `time`.
-fn heard_until(player: Str, time: MonotonicTime) -> Text {
-  write_bytes_until(player, "", time - Clock.monotonic(), _ => false).bytes().utf8_lossy()
 }
 
 // The player's next notice is this one, and comes within a second of `time`.
@@ -748,26 +678,9 @@ test "someone who never finishes a line is timed from when they connected" with 
   })
 }
 
-fn with_beat(beat_time: Str, scenario: fn()) {
-  scenarios.run(main, settings: ["--listen", "127.0.0.1:8090", "--beat", beat_time], scenario)
-}
-
-// Plays each turn at once. Returns all that was heard.
-fn hold_to_the_end(player: Str) -> Text {
-  var heard = ""
-  while not heard.contains("The music ends.") {
-    line = if heard.ends_with("swap hold\n") { "hold\n" } else { "" }
-    reply = write_bytes(player, line, 6m)
-    expect not reply.bytes().is_empty() and not reply.is_closed()
-    heard.add(reply.bytes().utf8_lossy())
-  }
-
-  heard
-}
-
 test "a silent dancer is timed from the start of the dance, which goes on without them"
     with scenarios {
-  with_beat("5m", () => {
+  with_server(flags: "--beat 5m", () => {
     start = Clock.monotonic()
     _ = send("a mop", "join a mop\nready\n")
     sleep_until(start + 10m)
@@ -787,7 +700,7 @@ test "a silent dancer is timed from the start of the dance, which goes on withou
 
 test "a dance that a player sits out doesn't restart their silence, and a look does"
     with scenarios {
-  with_beat("1m", () => {
+  with_server(flags: "--beat 1m", () => {
     start = Clock.monotonic()
     _ = send("c mop", "join c mop\nready\n")
     sleep_until(start + 9m + 30s)  // The last call takes the other 30 seconds.
@@ -1057,19 +970,6 @@ test "each dance has new dirt, and spills lie on dust only as often as by chance
     // A third of the 420 spills should, and 40 is over four standard deviations.
     expect (spills_on_dust - 140).abs() <= 40
   })
-}
-
-// Brooms lead, and partners always agree. Returns all that A's broom hears of the beat.
-fn dance_beat(beat: Int, steps: [Str]) -> Text {
-  var heard = ""
-  for at, player in six[..2 * steps.size] {
-    if beat % 3 == 2 or beat % 3 == at % 2 {
-      reply = send(player, "{steps[at / 2]}\n")
-      if at == 0 { heard.add(reply) }
-    }
-  }
-
-  heard + receive("a broom")
 }
 
 test "every picture and the final scores agree with a referee" (seed: u64) with scenarios {

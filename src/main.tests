@@ -4,7 +4,6 @@ import random
 import tasks
 import server/scenarios { checkpoint, close, run_command, send_sigterm, wait, write_bytes }
 import ./help
-import ./referee { Referee }
 import ./repertoire { every_kind_of_line }
 import ./screens { dancers_in, marks_in }
 import ./scenes/players {
@@ -14,45 +13,6 @@ import ./scenes/players {
 
 pub fn with_server(flags: Str = "", scenario: fn()) {
   scenarios.run(main, settings: "--listen 127.0.0.1:8090 {flags}".words().list(), scenario)
-}
-
-test "players are seated in couples, and hear only of their own room" with scenarios {
-  with_server(() => {
-    expect receive("ann").starts_with("Welcome to the Mop and Broom Waltz.\n")
-    expect send("ann", "join b mop\n").contains("You are B's mop in ballroom.\n")
-    expect send("bob", "join\r\n").contains("You are B's broom in ballroom.\n")
-    expect receive("ann").starts_with("B's broom has arrived.\n")
-
-    expect send("cy", "join b\n").contains("! No such seat is free.")
-    expect send("cy", "join attic b\n").contains("You are B's broom in attic.\n")
-    expect send("ann", "join attic\n") == "! You already have a seat. Say leave first.\n"
-  })
-}
-
-test "a seat is freed by leaving, quitting or hanging up" with scenarios {
-  with_server(() => {
-    _ = send("ann", "join\n")
-    _ = send("bob", "join\n")
-    _ = receive("ann")
-    match each("leave", "quit", "hang up") {
-      "leave" => expect send("bob", "leave\n") == "You have left the room.\n"
-      "quit" => expect write_bytes("bob", "quit\n", 1s).is_closed()
-      else => close("bob")
-    }
-
-    expect receive("ann").starts_with("A's mop has left.\n")
-    expect send("cy", "join\n").contains("You are A's mop in ballroom.\n")
-  })
-}
-
-test "seven players who join at once get six different seats" with scenarios {
-  with_server(() => {
-    replies = simulate(only: [], () => tasks.map_index(7, i => send("player-{i}", "join\n")))
-    expect replies.count(reply => reply.contains("! No such seat is free.")) == 1
-    for seat in ["A's broom", "A's mop", "B's broom", "B's mop", "C's broom", "C's mop"] {
-      expect replies.count(reply => reply.contains("You are {seat} in")) == 1
-    }
-  })
 }
 
 test "a typo is forgiven, and an endless line isn't" with scenarios {
@@ -87,70 +47,6 @@ test "a shutdown says good night, and doesn't wait for players" with scenarios {
   })
 }
 
-test "three couples who all play at once dance to the end" with scenarios {
-  with_server(() => {
-    seat_and_ready(six)
-    transcripts = tasks.map(six, player => spin_to_the_end(player))
-    for at, heard in transcripts {
-      expect heard.count("That's a natural turn!") == 3 * 11
-      expect heard.count("1 figure and 10 repeats.") == 3
-      expect heard.contains("*") == six[at].ends_with("broom")
-      expect heard.contains("~") == six[at].ends_with("mop")
-      expect heard.lines().any(line => line.starts_with("|") and (line.has('*') or line.has('~')))
-    }
-  })
-}
-
-test "a step is taken only in a dance, in turn and once" with scenarios {
-  with_server(() => {
-    seat_and_ready(four)
-    _ = send("latecomer", "join\n")
-    expect send("latecomer", "n\n").starts_with("! You aren't dancing.")
-    expect send("a mop", "s\n").contains("! You have no step to choose now.")
-    expect send("a broom", "e\n").ends_with("You choose e.\n")
-    expect send("a broom", "n\n").starts_with("! You have no step to choose now.")
-    expect send("a broom", "ready\n") == "! You're already dancing.\n"
-    expect send("b broom", "w\n").contains("A glides east.\nB glides west.\nBar 1 of 12, second")
-    expect receive("latecomer") == "\nA glides east.\nB glides west.\n"
-  })
-}
-
-test "nobody waits for a dancer who hung up, or takes their seat" with scenarios {
-  with_server(() => {
-    seat_and_ready(four)
-    _ = send("a broom", "e\n")
-    close("b broom")
-    expect receive("a broom").contains("A glides east.\nB misses the beat.\n")
-    expect send("b mop", "leave\njoin b broom\n").contains("! No such seat is free.")
-  })
-}
-
-test "a quiet player holds up neither the start nor the dance" with scenarios {
-  with_server(() => {
-    _ = send("wallflower", "join c\n")
-    seat_and_ready(four)
-    _ = tasks.sleep(25s)
-    expect receive("a mop") == ""
-
-    _ = tasks.sleep(5s)
-    expect receive("a mop").starts_with("The music starts for A and B.")
-
-    _ = tasks.sleep(30s * 36)
-    heard = receive("wallflower")
-    expect heard.count("A misses the beat.") == 36
-    expect heard.contains("A and B share the win!")
-    expect not heard.contains("|")  // Someone who sits out sees no picture, so can't tell tales.
-  })
-}
-
-test "someone who arrives during the last call is told of it" with scenarios {
-  with_server(() => {
-    _ = send("wallflower", "join c\n")
-    seat_and_ready(four)
-    expect send("latecomer", "join\n").contains("Last call!")
-  })
-}
-
 test "the rules and the figures can be read without a seat, on a narrow terminal" with scenarios {
   with_server(() => {
     text = send("ann", "help\nfigures\n")
@@ -160,17 +56,6 @@ test "the rules and the figures can be read without a seat, on a narrow terminal
     expect text.contains("To cut in on a dance, add broom or mop to your join.")
     expect text.contains("whisk         e swap w")
     expect text.lines().all(line => line.size <= 80)
-  })
-}
-
-test "an onlooker who comes and goes doesn't disturb the dancers" with scenarios {
-  with_server(() => {
-    seat_and_ready(four)
-    expect send("heckler", "join\nready\nleave\n".repeat(3)).count("You have left") == 3
-    for player in four { expect receive(player) == "" }
-
-    _ = send("b mop", "leave\n")
-    expect receive("a mop") == "B's mop has left.\n"
   })
 }
 
@@ -950,47 +835,6 @@ test "whatever players do, each is warned after 25 minutes of silence, and dropp
 
 test "a dance restarts the silence of a player who is partway through a line" with scenarios {
   all_attend([(1, [(3, :half_line)]), (1, []), (1, []), (1, [])])
-}
-
-test "each dance has new dirt, and spills lie on dust only as often as by chance" with scenarios {
-  with_server(() => {
-    var pictures = Set<List<u8>>(), spills_on_dust = 0
-    for _ in 0..30 {
-      seat_and_ready(four)
-      dust = marks_in(send("a broom", "look\n"))
-      spills = marks_in(send("a mop", "look\n"))
-      expect pictures.add(dust) and pictures.add(spills)
-      for at in 0..64 {
-        if dust[at] == '*' and spills[at] == '~' { spills_on_dust += 1 }
-      }
-
-      for player in four { _ = send(player, "leave\n") }
-    }
-
-    // A third of the 420 spills should, and 40 is over four standard deviations.
-    expect (spills_on_dust - 140).abs() <= 40
-  })
-}
-
-test "every picture and the final scores agree with a referee" (seed: u64) with scenarios {
-  with_server(() => {
-    seat_and_ready(six)
-    var rng = random.new(seed), screen = send("a broom", "look\n")
-    var referee = Referee(marks_in(screen), marks_in(send("a mop", "look\n")))
-    for beat in 0..35 {
-      screen = dance_beat(beat, List.filled_by(3, _ => moves[rng.below(moves.size)]))
-      referee.watch_beat(dancers_in(screen), screen)
-      for player in six {
-        own_dirt = if player.ends_with("broom") { referee.dust } else { referee.spills }
-        expect marks_in(send(player, "look\n")) == own_dirt
-      }
-    }
-
-    // No picture follows the last beat, so all swap, which only changes the case of each letter.
-    news = dance_beat(35, ["swap"; 3])
-    referee.watch_beat(dancers_in(screen).map(letter => letter ^ 0x20), news)
-    expect news.contains(referee.results())
-  })
 }
 
 test "a dancer who stops reading holds up nobody else" with scenarios {

@@ -2,7 +2,7 @@
 // options, its connections and its shutdown. The game's are in scenes/, with a file for each
 // subject.
 import tasks
-import server/scenarios { checkpoint, run_command, send_sigterm, wait, write_bytes }
+import server/scenarios { checkpoint, run_command, send_sigterm, write_bytes }
 import ./scenes/players { four, receive, seat_and_ready, send }
 
 pub fn with_server(flags: Str = "", scenario: fn()) {

@@ -59,21 +59,20 @@ test "a slow reader in a flood of news stays just if they answer the warning" wi
 }
 
 // A client's system holds up to `size` bytes that its player has yet to read, and tells the server
-// that there's room for more only in steps of `step` bytes.
-data SystemBuffer { size: Int, step: Int }
-
-const system_buffers = [
-  SystemBuffer { size: 2000, step: 1000 },
-  SystemBuffer { size: 128_000, step: 96_000 },
-  SystemBuffer { size: 360_000, step: 360_000 },
-  SystemBuffer { size: 32_000_000, step: 2_000_000 },
-]
+// that there's room for more only in steps of `step` bytes. The ordinary client is like Linux with
+// its default buffers, and the coarse one has the step that talk.max_stall allows for.
+table Client  | size: Int  | step: Int {
+  tiny_buffer | 2000       | 1000
+  ordinary    | 128_000    | 96_000
+  coarse      | 360_000    | 360_000
+  huge_buffer | 32_000_000 | 2_000_000
+}
 
 // Reads 1,000 bytes a second until `end`, and answers each warning. Returns all that was read.
-fn read_steadily(socket: net.Conn, buffer: SystemBuffer, end: MonotonicTime) -> Text {
+fn read_steadily(socket: net.Conn, client: Client, end: MonotonicTime) -> Text {
   var arrived = List<u8>(), bytes_read = 0
   while Clock.monotonic() < end {
-    room = buffer.size + bytes_read / buffer.step * buffer.step - arrived.size
+    room = client.size + bytes_read / client.step * client.step - arrived.size
     arrived.reserve(min(room, 64 << 10))
     expect Net.read_some(socket, edit arrived, room) is :ok(_)
 
@@ -95,12 +94,12 @@ fn heckle_each_second(lines: Str, seconds: Size) {
 }
 
 // Ann says `lines` and then only reads, while `flood` runs. She has to be warned, and to stay.
-fn expect_to_sit_through(lines: Str, buffer: SystemBuffer, flood: concurrent fn()) {
+fn expect_to_sit_through(lines: Str, client: Client, flood: concurrent fn()) {
   with_server(() => {
     ann = net.connect("127.0.0.1", 8090)
     ann.add(lines)
     (heard, _) = tasks.all(
-      () => read_steadily(ann, buffer, Clock.monotonic() + 34m),
+      () => read_steadily(ann, client, Clock.monotonic() + 34m),
       () => {
         _ = tasks.sleep(1s)
         flood()
@@ -114,13 +113,13 @@ fn expect_to_sit_through(lines: Str, buffer: SystemBuffer, flood: concurrent fn(
 
 test "a steady reader keeps their connection through eight minutes of flood" with scenarios {
   set_time_limit(120s)
-  expect_to_sit_through("join\nready\n", system_buffers[1], () => {
+  expect_to_sit_through("join\nready\n", Client.ordinary, () => {
     heckle_each_second("join\nleave\n".repeat(150), seconds: 480)
   })
 }
 
 test "a steady reader gets the warning in time, though a flood came just before it" with scenarios {
-  expect_to_sit_through("join\n", system_buffers[3], () => {
+  expect_to_sit_through("join\n", Client.huge_buffer, () => {
     _ = tasks.sleep(24m + 30s)
     heckle_each_second("join\nleave\n".repeat(1000), seconds: 10)
   })
@@ -128,7 +127,7 @@ test "a steady reader gets the warning in time, though a flood came just before 
 
 test "a steady reader who has asked for a lot keeps their connection through a flood"
     with scenarios {
-  expect_to_sit_through("join\n" + "help\n".repeat(350), each(system_buffers), heckle)
+  expect_to_sit_through("join\n" + "help\n".repeat(350), each(Client.all), heckle)
 }
 
 test "a dance that comes just after a flood is neither delayed nor cut" with scenarios {
@@ -160,10 +159,10 @@ test "whatever the flood, and whenever it comes, a steady reader is warned in ti
   racket: Racket,
   loudness: Loudness,
   minutes_to_spare: Minute,
-  buffer: u8,
+  client: Client,
 ) with scenarios {
   set_time_limit(120s)
-  expect_to_sit_through("join\n", system_buffers[buffer % 4], () => {
+  expect_to_sit_through("join\n", client, () => {
     _ = tasks.sleep(29m - 1m * minutes_to_spare)
     heckle_each_second(racket.round.repeat(racket.rounds * loudness), seconds: 120 / loudness)
   })

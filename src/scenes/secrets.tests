@@ -10,13 +10,20 @@ import ../screens { marks_in }
 import ./players { dance_beat, four, moves, receive, seat_and_ready, send, six }
 
 // Answers the hall's draws, which are for dust, for spills and for the house's chance in turn.
-shared type Dealer { dust: u32, spills: u32, draws: Int = 0 }
+shared type Dealer {
+  dust: Int,
+  spills: Int,
+  chance: Int = 0,
+  is_stacked: Bool = false,  // If so, each dance gets the same floor, whatever was drawn before.
+  draws: Int = 0,
+}
 
 Dealer is Random {
   fn below(edit self, n: Int) -> Int {
     if n < 1 << 62 { return 0 }  // This isn't for a seed.
     @draws += 1
-    (@draws << 32) + Int([@dust, @spills, 0][(@draws - 1) % 3])
+    seed = [@dust, @spills, @chance][(@draws - 1) % 3]
+    if @is_stacked { seed } else { (@draws << 32) + seed }
   }
 
   forward bytes
@@ -215,26 +222,13 @@ test "figures and then help read the same, whatever the dirt and the partner's t
   lines = "figures\nhelp"
   wanted = help.figure_list() + help.rules()
   for (dust, spills) in [(1, 2), (3, 2), (1, 4)] {
-    heard = replies_on_floor(Dealer { dust: u32(dust), spills: u32(spills) }, 0, lines).heard
+    heard = replies_on_floor(Dealer { dust, spills }, 0, lines).heard
     expect heard["a mop"] == wanted and heard["a broom"] == wanted
   }
 
   for secret in ["cw", "n"] {
     expect replies_to_choice(2, "a broom", secret, lines).heard["a mop"] == wanted
   }
-}
-
-// Deals the same floor for every dance, however many draws came before it.
-shared type StackedDeck { seed: u32, draws: Int = 0 }
-
-StackedDeck is Random {
-  fn below(edit self, n: Int) -> Int {
-    if n < 1 << 62 { return 0 }  // This isn't for a seed.
-    @draws += 1
-    3 * Int(@seed) + @draws % 3
-  }
-
-  forward bytes
 }
 
 // The steps that the leader and the follower chose, going by a couple's line of the news.
@@ -261,7 +255,8 @@ fn dance_seen_by(player: Str, seed: u32, script: [[Text; 2]]) -> Text {
   var heard = "", rng = random.new(seed)
   asides = every_kind_of_line.filter(line => line is not "n" | "leave" | "quit").join("\n")
   people = if script.is_empty() { [] } else { four.filter(other => other != player) }
-  with Random = StackedDeck { seed } {
+  chance = 3 * Int(seed)
+  with Random = Dealer { dust: chance + 1, spills: chance + 2, chance, is_stacked: true } {
     with_server(() => {
       seat_and_ready(people)
       heard.add(send(player, "join {player}\ninvite\nready\n"))

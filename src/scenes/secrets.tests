@@ -7,7 +7,7 @@ import ../help
 import ../main { with_server }
 import ../repertoire { every_kind_of_line }
 import ../screens { marks_in }
-import ./players { dance_beat, four, moves, receive, seat_and_ready, send, six }
+import ./players { arrivals, dance_beat, four, moves, receive, seat_and_ready, send, six }
 
 // Answers the hall's draws, which are for dust, for spills and for the house's chance in turn.
 shared type Dealer {
@@ -51,8 +51,9 @@ fn Transcripts.play_until(edit self, edit rng: random.Rng, players: [Str], news:
   panic("the dance is stuck")
 }
 
-// Three couples dance, and lose two dancers on the way. Then two couples dance, and one watches.
-fn evening(take dealer: Dealer, steps_seed: u64) -> Transcripts {
+// Three couples dance, and lose two dancers on the way. A's broom says the lines of `interval`.
+// Then two couples dance, and one person watches.
+fn evening(take dealer: Dealer, steps_seed: u64, interval: Str) -> Transcripts {
   var all = Transcripts {}, rng = random.new(steps_seed)
   with Random = take dealer {
     with_server(() => {
@@ -65,8 +66,8 @@ fn evening(take dealer: Dealer, steps_seed: u64) -> Transcripts {
       all.say("c broom", "leave\njoin c mop\nlook\n")
       all.play_until(edit rng, four, "The music ends.", 1)
 
-      // An aside may have invited the house, whose steps would rightly differ with the dirt.
-      all.say("a broom", "dismiss\n")
+      // The house may have been invited, and its steps would rightly differ with the dirt.
+      all.say("a broom", "{interval}dismiss\n")
       for player in four { all.say(player, "look\nready\n") }
       all.say("onlooker", "join\nlook\n")
       all.play_until(edit rng, four[..] + ["onlooker"], "The music ends.", 2)
@@ -95,10 +96,11 @@ fn without_totals(heard: Str) -> List<Text> {
   lines
 }
 
-fn expect_only_totals_to_differ(steps_seed: u64) {
-  original = evening(Dealer { dust: 1, spills: 2 }, steps_seed)
-  new_dust = evening(Dealer { dust: 3, spills: 2 }, steps_seed)
-  new_spills = evening(Dealer { dust: 1, spills: 4 }, steps_seed)
+// Returns the evening that the others were compared with.
+fn expect_only_totals_to_differ(steps_seed: u64, interval: Str = "") -> Transcripts {
+  original = evening(Dealer { dust: 1, spills: 2 }, steps_seed, interval)
+  new_dust = evening(Dealer { dust: 3, spills: 2 }, steps_seed, interval)
+  new_spills = evening(Dealer { dust: 1, spills: 4 }, steps_seed, interval)
   for player, heard in original.heard {
     sees_dust = without_totals(heard) != without_totals(new_dust.heard[player])
     sees_spills = without_totals(heard) != without_totals(new_spills.heard[player])
@@ -107,15 +109,19 @@ fn expect_only_totals_to_differ(steps_seed: u64) {
 
   expect original.heard["a mop"].contains("A misses the beat.")
   expect original.heard["onlooker"].contains("A dance is under way.")
+  original
 }
 
 test "all evening, only the totals depend on dirt that a player mustn't see" (steps_seed: u64)
     with scenarios {
-  expect_only_totals_to_differ(steps_seed)
+  _ = expect_only_totals_to_differ(steps_seed)
 }
 
-test "that's so too on an evening when the house is invited between dances" with scenarios {
-  expect_only_totals_to_differ(128)
+test "only the totals depend on hidden dirt, though the house is invited between dances"
+    with scenarios {
+  heard = expect_only_totals_to_differ(steps_seed: 128, interval: "invite c\n").heard["a mop"]
+  between_dances = heard.cut_text("The music ends.").1?.cut_text("The music starts").0
+  expect between_dances?.contains(arrivals(["C's broom", "C's mop"])) == true
 }
 
 // `chooser` picks a third step. The others then do all that they can, short of ending the beat.

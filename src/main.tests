@@ -3,7 +3,8 @@
 // subject.
 import tasks
 import server/scenarios { checkpoint, run_command, send_sigterm, write_bytes }
-import ./scenes/players { four, receive, seat_and_ready, send }
+import ./help
+import ./scenes/players { four, receive, seat_and_ready, send, walk_in }
 
 pub fn with_server(flags: Str = "", scenario: fn()) {
   scenarios.run(main, settings: "--listen 127.0.0.1:8090 {flags}".words().list(), scenario)
@@ -18,6 +19,27 @@ test "a typo is forgiven, and an endless line isn't" with scenarios {
     reply = write_bytes("ann", "x".repeat(300), 1s)
     expect reply.bytes() == "! That line is too long. Good night.\n"
     expect reply.is_closed()
+  })
+}
+
+test "a line may have 256 bytes and a room's name 32, and a line of 257 is too long"
+    with scenarios {
+  with_server(() => {
+    expect walk_in("ann", "x".repeat(256) + "\n") == "! I don't know that one. Say help.\n"
+    name = "z".repeat(32)
+    expect send("ann", "join {name}\n").starts_with("You are A's broom in {name}.\n")
+
+    reply = write_bytes("ann", "x".repeat(257) + "\n", 1s)
+    expect reply.bytes() == "! That line is too long. Good night.\n" and reply.is_closed()
+  })
+}
+
+test "a line that follows quit is ignored, even in the same write" with scenarios {
+  with_server(() => {
+    _ = send("bob", "join\n")
+    reply = write_bytes("cy", "quit\njoin\n", 1s)
+    expect reply.bytes() == help.welcome + "Good night.\n" and reply.is_closed()
+    expect receive("bob") == ""
   })
 }
 

@@ -4,7 +4,7 @@ import server/scenarios { close, wait }
 import ../screens { dancers_in, marks_in }
 import ./players {
   arrivals, heard_until, hold_to_the_end, no_seat, receive, send, sleep_until, spin_to_the_end,
-  walk_in, with_ann_and_house,
+  walk_in, with_ann_and_house, with_ann_dancing,
 }
 
 fn giving_way(seat: Str) -> Text { "{seat} (house) has left.\n{seat} has arrived.\n" }
@@ -234,5 +234,44 @@ test "a dancer can't wreck a rival house couple" with scenarios {
     for heard in tasks.map(["ann", "bob"], player => spin_to_the_end(player)) {
       expect heard.contains("B scores") and not heard.contains("B misses the beat")
     }
+  })
+}
+
+test "someone who cut in, and leaves after the scores, leaves the seat empty" with scenarios {
+  with_ann_dancing(() => {
+    expect walk_in("bob", "join a mop\n").starts_with("You are A's mop")
+    _ = tasks.map(["ann", "bob"], player => hold_to_the_end(player))
+    _ = send("bob", "leave\n")
+    expect receive("ann") == "A's mop has left.\n"
+
+    view = send("ann", "look\n")
+    expect view.starts_with("Here: A's broom, B's broom (house), B's mop (house).\n")
+    expect view.ends_with("> Short of dancers? Say invite.\n")
+  })
+}
+
+test "the house takes back a seat that was cut in on, even as the music stops" with scenarios {
+  with_ann_dancing(() => {
+    _ = send("bob", "join b broom\n")
+    _ = send("cy", "join\n")
+    for player in ["ann", "bob"] { _ = send(player, "leave\n") }
+    expect receive("cy").starts_with(
+      "A's broom has left.\nB's broom has left.\nB's broom (house) has arrived.\n"
+        + "The dancers have all gone, and the music stops.\n\n"
+        + "Here: A's mop (house), B's broom (house), B's mop (house), C's broom.\n"
+    )
+  })
+}
+
+test "the rules of cutting in on a dance don't apply to a house dancer who sits out"
+    with scenarios {
+  with_ann_dancing(() => {
+    for line in ["join\n", "invite\n"] { _ = send("bob", line) }
+    view = walk_in("cy", "join\n")
+    expect view.starts_with("You are C's mop in ballroom.\n") and marks_in(view).is_empty()
+
+    _ = send("cy", "leave\n")
+    expect receive("bob") == giving_way("C's mop") + "C's mop has left.\n"
+    expect receive("ann") == ""
   })
 }

@@ -1,11 +1,13 @@
 // Dances among people: turns, late beats, onlookers, the floor and the scores.
 import random
 import tasks
-import server/scenarios { close }
+import server/scenarios { close, wait }
 import ../main { with_server }
 import ../referee { Referee }
 import ../screens { dancers_in, marks_in }
-import ./players { dance_beat, four, moves, receive, seat_and_ready, send, six, spin_to_the_end }
+import ./players {
+  dance_beat, four, moves, receive, seat_and_ready, send, six, spin_to_the_end, with_ann_and_house,
+}
 
 test "three couples who all play at once dance to the end" with scenarios {
   with_server(() => {
@@ -112,5 +114,19 @@ test "every picture and the final scores agree with a referee" (seed: u64) with 
     news = dance_beat(35, ["swap"; 3])
     referee.watch_beat(dancers_in(screen).map(letter => letter ^ 0x20), news)
     expect news.contains(referee.results())
+  })
+}
+
+test "a step that's too late for the second beat becomes the secret third one" with scenarios {
+  with_ann_and_house(() => {
+    _ = send("bob", "join a\n")
+    for player in ["ann", "bob"] { _ = send(player, "ready\n") }
+    _ = send("ann", "e\n")
+    wait(31s)
+    expect receive("bob").contains("A misses the beat.\n")
+
+    expect send("bob", "s\n") == "You choose s.\n"
+    expect send("bob", "hold\n") == "! You have no step to choose now. Wait for the beat.\n"
+    expect send("ann", "hold\n").contains("A stumbles: the leader chose hold, the follower s.\n")
   })
 }

@@ -2,7 +2,9 @@
 import tasks
 import server/scenarios { close, wait }
 import ../main { with_server }
-import ./players { arrivals, dance_beat, four, hold_to_the_end, receive, seat_and_ready, send }
+import ./players {
+  arrivals, dance_beat, four, hold_to_the_end, no_seat, receive, seat_and_ready, send, walk_in,
+}
 
 const no_seat_to_fill = "! There's no seat to fill.\n"
 
@@ -177,5 +179,20 @@ test "an onlooker may invite a partner for the next dance, and the dancers aren'
     expect send("cy", "invite\n") == arrivals(["C's mop"])
     expect receive("a mop") == ""
     expect dance_beat(0, ["e", "w"]).contains("\nA glides east.\nB glides west.\nBar 1")
+  })
+}
+
+test "if both of a couple hang up, nobody can fill their seats, and the dance goes on"
+    with scenarios {
+  with_server(() => {
+    for player in four { _ = send(player, "join\n") }
+    for player in four { _ = send(player, "ready\n") }
+    for player in ["a broom", "a mop"] { close(player) }
+    expect receive("b broom").ends_with("A's broom has left.\nA's mop has left.\n")
+
+    expect send("b broom", "invite\n") == no_seat_to_fill
+    expect send("b broom", "invite a\n") == "! Wait until the dance is over.\n"
+    expect walk_in("newcomer", "join a broom\n") == no_seat
+    expect send("b broom", "w\n").contains("\nA misses the beat.\nB glides west.\n")
   })
 }

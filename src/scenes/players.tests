@@ -52,6 +52,15 @@ pub fn with_ann_and_house(scenario: fn()) {
   })
 }
 
+// The same, when she has said ready too, and the dance has begun.
+pub fn with_ann_dancing(flags: Str = "", scenario: fn()) {
+  with_server(flags, () => {
+    for line in ["join\n", "invite\n"] { _ = send("ann", line) }
+    expect send("ann", "ready\n").contains("The music starts for A and B.")
+    scenario()
+  })
+}
+
 // Brooms lead, and partners always agree. Returns all that A's broom hears of the beat.
 pub fn dance_beat(beat: Int, steps: [Str]) -> Text {
   var heard = ""

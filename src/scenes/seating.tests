@@ -2,7 +2,7 @@
 import tasks
 import server/scenarios { close, write_bytes }
 import ../main { with_server }
-import ./players { four, receive, seat_and_ready, send }
+import ./players { four, receive, seat_and_ready, send, with_ann_dancing }
 
 test "players are seated in couples, and hear only of their own room" with scenarios {
   with_server(() => {
@@ -48,5 +48,23 @@ test "someone who arrives during the last call is told of it" with scenarios {
     _ = send("wallflower", "join c\n")
     seat_and_ready(four)
     expect send("latecomer", "join\n").contains("Last call!")
+  })
+}
+
+test "the view that closes a dance comes before the last call for an onlooker who is ready"
+    with scenarios {
+  with_ann_dancing(() => {
+    for line in ["join\n", "invite\n", "ready\n"] { _ = send("bob", line) }
+    expect send("bob", "ready\n") == "! You're already down for the next dance.\n"
+
+    for _ in 0..24 { _ = send("ann", "hold\n") }
+    heard = receive("bob")
+    expect heard.contains("The music ends.")
+    expect heard.lines().last_items(3) == [
+      "Here: A's broom, A's mop (house), B's broom (house), B's mop (house), "
+        + "C's broom (ready), C's mop (house).",
+      "A dance needs two couples who are ready.",
+      "Last call! The couples who are ready start in 30s.",
+    ]
   })
 }

@@ -3,7 +3,8 @@ import tasks
 import server/scenarios { wait, write_bytes }
 import ../main { with_server }
 import ./players {
-  dismissal, four, heard_until, hold_to_the_end, receive, send, sleep_until, warning,
+  arrivals, dismissal, four, heard_until, hold_to_the_end, receive, send, sleep_until, warning,
+  with_ann_dancing,
 }
 
 test "a player who has waited almost half an hour gets to dance" with scenarios {
@@ -194,4 +195,16 @@ test "whatever players do, each is warned after 25 minutes of silence, and dropp
 
 test "a dance restarts the silence of a player who is partway through a line" with scenarios {
   all_attend([(1, [(3, :half_line)]), (1, []), (1, []), (1, [])])
+}
+
+test "the house takes back the seat of someone who cut in and then stayed silent" with scenarios {
+  with_ann_dancing(flags: "--beat 5m", () => {
+    start = Clock.monotonic()
+    _ = send("bob", "join b mop\n")
+    sleep_until(start + 20m)
+    expect not send("ann", "look\n").contains("B's mop has left.")
+    expect not heard_until("ann", start + 30m - 1s).contains("has left")
+    expect heard_until("ann", start + 30m + 1s)
+      .contains("B's mop has left.\n" + arrivals(["B's mop"]))
+  })
 }

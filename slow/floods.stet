@@ -1,23 +1,12 @@
 // Floods two slow readers of the built server, and one who has stopped, since only real sockets
 // have the system's own buffers. It takes 34 minutes:
 //   PROGRAM=tmp/main PORT=7411 stet run slow/floods.stet
-import exec
 import net
-import settings
 import tasks
+import ../test/harness { Server, read_until }
 
 const tick = 100ms
 const warning = "! You have been silent for 25 minutes."
-
-fn read_until(client: net.Conn, wanted: Str) -> Text {
-  var heard = ""
-  while not heard.contains(wanted) {
-    bytes = client.next() else panic("the server hung up on a guest who reads quickly")
-    heard.add(bytes.utf8_lossy())
-  }
-
-  heard
-}
 
 fn sleep_until(time: MonotonicTime) { _ = tasks.sleep(time - Clock.monotonic()) }
 
@@ -80,12 +69,8 @@ fn flood(port: net.Port, room: Str, start: MonotonicTime, ticks: Int, visits_per
 }
 
 fn main() {
-  program = Env.get("PROGRAM") else panic("PROGRAM isn't set")
-  port = settings.port("PORT") else panic("PORT isn't set")
-  command = exec.any_program(program, ["--listen", "127.0.0.1:{port}"])
-  :started(server) = exec.start(command, exec.Start { output: :pipe, error: :inherit })
-    else panic("the server didn't start")
-  if Exec.stream(server, :output)?.next() is none { panic("the server didn't start") }
+  server = Server.start()
+  port = server.port
 
   start = Clock.monotonic()
   _ = tasks.all(
@@ -97,5 +82,5 @@ fn main() {
     () => flood(port, "unread-flood", start + 1s, ticks: 4800, visits_per_tick: 10),
   )
 
-  if exec.stop(server, :term, 10s) is not :exited(0) { panic("the server didn't stop cleanly") }
+  server.stop()
 }

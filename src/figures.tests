@@ -1,5 +1,5 @@
 // Any word that isn't a step stands for a missed beat.
-fn card(steps: Str) -> Card {
+pub fn card_of(steps: Str) -> Card {
   Card { steps: steps.words().map(word => Step.from_name(word)) }
 }
 
@@ -20,7 +20,7 @@ test "of all 512 bars, just those that are listed are figures" {
       for third in Step.all {
         bar = "{first.name} {second.name} {third.name}"
         listed = Figure.all.filter(figure => ways_to_dance(figure).split(',').has(bar))
-        expect card(bar).figures() == listed
+        expect card_of(bar).figures() == listed
       }
     }
   }
@@ -28,12 +28,12 @@ test "of all 512 bars, just those that are listed are figures" {
 
 test "each figure's example is that figure" {
   figure = each(Figure.all)
-  expect card(figure.example).just_completed() == figure
+  expect card_of(figure.example).just_completed() == figure
 }
 
 test "a figure has to fill one bar" {
-  expect card("hold e e e hold hold").figures() == []
-  expect card("e missed e").figures() == []
-  expect card("e e e cw cw cw w w").figures() == [:promenade, :natural_turn]
-  expect card(each("", "e e", "e e e e", "e e e n n s")).just_completed() is none
+  expect card_of("hold e e e hold hold").figures() == []
+  expect card_of("e missed e").figures() == []
+  expect card_of("e e e cw cw cw w w").figures() == [:promenade, :natural_turn]
+  expect card_of(each("", "e e", "e e e e", "e e e n n s")).just_completed() is none
 }

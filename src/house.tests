@@ -1,13 +1,9 @@
+import ./figures { card_of }
 import ./floor { Floor }
 import ./picture { sight }
 import ./scores { Score }
 import ./seats { Tool }
 import ./steps { Spot, pose }
-
-// Any word that isn't a step stands for a missed beat.
-fn card_of(steps: Str) -> Card {
-  Card { steps: steps.words().map(word => Step.from_name(word)) }
-}
 
 fn mid_floor(steps: Str) -> Outlook {
   Outlook {

@@ -3,19 +3,8 @@
 // a guest who has yet to speak.
 import exec
 import net
-import settings
 import tasks
-
-// Returns all that was heard, up to the wanted text or the end of the connection.
-fn read_until(client: net.Conn, wanted: Str) -> Text {
-  var heard = ""
-  while not heard.contains(wanted) {
-    bytes = client.next() else break
-    heard.add(bytes.utf8_lossy())
-  }
-
-  heard
-}
+import ./harness { Server, read_until, read_until_or_hang_up }
 
 // Each room is left with one free seat.
 fn fill_hall(port: net.Port) -> List<net.Conn> {
@@ -23,7 +12,7 @@ fn fill_hall(port: net.Port) -> List<net.Conn> {
   loop {
     client = net.connect("127.0.0.1", port)
     client.add("join room-{crowd.size / 5}\n")
-    heard = read_until(client, "> Say ready")
+    heard = read_until_or_hang_up(client, "> Say ready")
     if heard == "! The hall is full. Try again later.\n" { return crowd }
     if not heard.contains("You are") { panic("a guest was neither seated nor turned away") }
     crowd.push(client)
@@ -34,20 +23,13 @@ fn fill_hall(port: net.Port) -> List<net.Conn> {
 fn heckle(reader: net.Conn, room: Int) {
   for _ in 0..20 {
     reader.add("join room-{room}\nleave\n".repeat(100) + "figures\n")
-    if not read_until(reader, "after that.").contains("after that.") {
-      panic("the server hung up on a guest who was reading")
-    }
+    _ = read_until(reader, "after that.")
   }
 }
 
 fn main() {
-  program = Env.get("PROGRAM") else panic("PROGRAM isn't set")
-  port = settings.port("PORT") else panic("PORT isn't set")
-  command = exec.any_program(program, ["--listen", "127.0.0.1:{port}"])
-  memory = exec.EnvVar { name: "STET_MEMORY", value: "64M" }
-  start = exec.Start { output: :pipe, error: :inherit, settings: [memory] }
-  :started(server) = exec.start(command, start) else panic("the server didn't start")
-  if Exec.stream(server, :output)?.next() is none { panic("the server didn't start") }
+  server = Server.start(variables: [exec.EnvVar { name: "STET_MEMORY", value: "64M" }])
+  port = server.port
 
   reader = net.connect("127.0.0.1", port)
   reader.add("figures\n")
@@ -59,7 +41,7 @@ fn main() {
   _ = tasks.sleep(6s)  // By default, a full listener allows 5 seconds for a first line.
   if not fill_hall(port).is_empty() { panic("a full hall made room for another guest") }
   shy.add("figures\n")
-  if not read_until(shy, "after that.").contains("after that.") {
+  if not read_until_or_hang_up(shy, "after that.").contains("after that.") {
     panic("the server hung up on a guest who had yet to speak")
   }
 
@@ -69,5 +51,5 @@ fn main() {
     for room in 0..crowd.size.ceil_div(5) { heckle(reader, room) }
   }
 
-  if exec.stop(server, :term, 10s) is not :exited(0) { panic("the server didn't stop cleanly") }
+  server.stop()
 }

@@ -2,23 +2,13 @@
 // then 50 that each have one person and five house dancers.
 import exec
 import net
-import settings
+import ./harness { Server, read_until }
 
 const rooms = 50
 const seats: List<Text> = ["a broom", "a mop", "b broom", "b mop", "c broom", "c mop"]
 
 // One bar for each couple: a whisk, away from its wall and back.
 const whisks: List<List<Text>> = [["e", "swap", "w"], ["w", "swap", "e"], ["s", "swap", "n"]]
-
-fn read_until(client: net.Conn, wanted: Str) -> Text {
-  var heard = ""
-  while not heard.contains(wanted) {
-    bytes = client.next() else panic("the server hung up on a player")
-    heard.add(bytes.utf8_lossy())
-  }
-
-  heard
-}
 
 fn seat_players(port: net.Port) -> List<net.Conn> {
   var clients = List<net.Conn>()
@@ -60,14 +50,11 @@ fn dance_with_house(port: net.Port) {
 }
 
 fn main() {
-  program = Env.get("PROGRAM") else panic("PROGRAM isn't set")
-  port = settings.port("PORT") else panic("PORT isn't set")
-  command = exec.any_program(program, ["--listen", "127.0.0.1:{port}", "--beat", "1m"])
-  :started(server) = exec.start(command, exec.Start { output: :pipe, error: :inherit })
-    else panic("the server didn't start")
-  if Exec.stream(server, :output)?.next() is none { panic("the server didn't start") }
+  server = Server.start(["--beat", "1m"])
+  port = server.port
 
-  :started(rival) = exec.start(command, exec.Start {}) else panic("a second server didn't start")
+  :started(rival) =
+    exec.start(harness.command_for(port), exec.Start {}) else panic("a second server didn't start")
   if Exec.wait(rival) is not :exited(1) { panic("a server that can't listen didn't exit with 1") }
 
   clients = seat_players(port)
@@ -82,5 +69,5 @@ fn main() {
   }
 
   dance_with_house(port)
-  if exec.stop(server, :term, 10s) is not :exited(0) { panic("the server didn't stop cleanly") }
+  server.stop()
 }

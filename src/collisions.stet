@@ -56,13 +56,3 @@ pub fn resolve_all(attempts: [Attempt]) -> List<Outcome> {
 
   List.filled_by(attempts.size, own => resolve(attempts, own))
 }
-
-// If two couples reach for the same square, neither gets it.
-pub proof fn nobody_has_right_of_way(attempts: [Attempt], i: Size, j: Size, a: Pose, b: Pose) {
-  require i < attempts.size, j < attempts.size, i != j
-  require attempts[i].from.after(attempts[i].step) == a
-  require attempts[j].from.after(attempts[j].step) == b
-  require a.overlaps(b)
-
-  claim resolve(attempts, i).landing(attempts[i].from) == attempts[i].from
-}

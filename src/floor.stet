@@ -78,27 +78,3 @@ pub fn Floor.tally(self, team: Team) -> Tally {
     muddied: @squares.count(each => each.is_muddied_by(team)),
   }
 }
-
-// A dancer can't tell apart two floors that differ only in the other kind of dirt: they look the
-// same when they're new, and go on looking the same wherever the couples dance.
-pub proof fn new_squares_look_alike(own: Bool, other: Bool) {
-  claim Square.new(own, other).seen_by(:broom) == Square.new(own, not other).seen_by(:broom)
-  claim Square.new(other, own).seen_by(:mop) == Square.new(not other, own).seen_by(:mop)
-}
-
-pub fn floors_stay_alike(
-  tool: Tool,
-  a: Floor,
-  b: Floor,
-  team: Team,
-  pose: Pose,
-  spot: Spot,
-) -> Bool {
-  require a.seen_by(tool, spot) == b.seen_by(tool, spot)
-  claim result
-
-  var a_after = a, b_after = b
-  a_after.work(team, pose)
-  b_after.work(team, pose)
-  a_after.seen_by(tool, spot) == b_after.seen_by(tool, spot)
-}

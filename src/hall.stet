@@ -5,7 +5,8 @@ import tasks
 import ./commands { Command }
 import ./game { Seeds }
 import ./help
-import ./outbox { Outbox, Parcel, Urgency }
+import ./outbox { Outbox, Parcel }
+import ./pacing { Occasion }
 import ./room { Cue, GuestId, Mail, Refusal, Room }
 import ./seats { Seat, Wish }
 import ./silence { Silence }
@@ -20,6 +21,11 @@ data Place { room: Text, seat: Seat }
 data Guest { silence: Silence, outbox: Outbox, place: Place? = none }
 
 fn Guest.is_due(self, now: MonotonicTime) -> Bool { @silence.is_due(now) or @outbox.is_due(now) }
+
+fn Guest.begin_dance(edit self, now: MonotonicTime) {
+  @silence = Silence.new(now)
+  @outbox.allow_for_dance(now)
+}
 
 // A room lasts only while a person is in it, so the listener's limit on connections bounds both
 // tables.
@@ -56,9 +62,11 @@ pub fn Hall.depart(edit self, edit tx: Tx, guest: GuestId) {
 }
 
 fn Hall.unseat(edit self, edit tx: Tx, guest: GuestId) {
+  place = @guests.at(guest).place else return
   var mail = Mail.new()
-  if @guests.at(guest).place is some(place) { @leave(edit mail, guest, place) }
-  @deliver(edit tx, mail)
+  @leave(edit mail, guest, place)
+  dancers = @move_on(edit mail, place.room)
+  @deliver(edit tx, mail, Occasion { dancers })
 }
 
 pub fn Hall.restart_silence(edit self, guest: GuestId) {
@@ -78,37 +86,45 @@ pub fn Hall.run(edit self, edit tx: Tx, guest: GuestId, command: Command) fails 
   claim before Room.new(name) { command is :join(asked_for, _) and name == asked_for }
 
   var mail = Mail.new()
-  mail.urgent_for.push(guest)
   acknowledge(edit mail, guest, command)
-  match command {
-    :join(name, wish) => @join(edit mail, guest, name, wish)
-    :ready => {
-      place = @place_of(guest)
-      @rooms.at_to_edit(place.room).mark_ready(edit mail, place.seat)
-      @advance(edit mail, place.room)
-    }
-    :invite(team) => {
-      place = @place_of(guest)
-      @rooms.at_to_edit(place.room).invite(edit mail, place.seat, team)
-      @advance(edit mail, place.room)
-    }
-    :dismiss(team) => {
-      place = @place_of(guest)
-      @rooms.at_to_edit(place.room).dismiss(edit mail, team)
-      @advance(edit mail, place.room)
-    }
-    :step(step) => {
-      place = @place_of(guest)
-      @rooms.at_to_edit(place.room).choose(place.seat, step)
-      @advance(edit mail, place.room)
-    }
-    :look => @look(edit mail, guest)
-    :figures | :help => {}
-    :leave => @leave(edit mail, guest, @place_of(guest))
-    :quit => @guests.at_to_edit(guest).outbox.close("Good night.\n")
-  }
+  changed_room = @carry_out(edit mail, guest, command)
+  dancers = if changed_room is some(name) { @move_on(edit mail, name) } else { [] }
+  @deliver(edit tx, mail, Occasion { asker: guest, dancers })
+}
 
-  @deliver(edit tx, mail)
+// Returns the name of the room that the command changed, if it changed one.
+fn Hall.carry_out(edit self, edit mail: Mail, guest: GuestId, command: Command) -> Text? {
+  match command {
+    :join(name, wish) => {
+      @join(edit mail, guest, name, wish)
+      name
+    }
+    :ready => @from_seat(guest, (room, seat) => room.mark_ready(edit mail, seat))
+    :invite(team) => @from_seat(guest, (room, seat) => room.invite(edit mail, seat, team))
+    :dismiss(team) => @from_seat(guest, (room, _) => room.dismiss(edit mail, team))
+    :step(step) => @from_seat(guest, (room, seat) => room.choose(seat, step))
+    :leave => {
+      place = @place_of(guest)
+      @leave(edit mail, guest, place)
+      place.room
+    }
+    :look => {
+      @look(edit mail, guest)
+      none
+    }
+    :quit => {
+      @guests.at_to_edit(guest).outbox.close("Good night.\n")
+      none
+    }
+    :figures | :help => none
+  }
+}
+
+// Changes the room that a guest sits in, and returns its name.
+fn Hall.from_seat(edit self, guest: GuestId, change: fn(edit Room, Seat) fails Refusal) -> Text {
+  place = @place_of(guest)
+  change(edit @rooms.at_to_edit(place.room), place.seat)
+  place.room
 }
 
 // The part of a reply that doesn't come from a room. It's given no room, so it can't tell a secret.
@@ -138,17 +154,16 @@ fn Hall.look(self, edit mail: Mail, guest: GuestId) {
 
 fn Hall.join(edit self, edit mail: Mail, guest: GuestId, name: Str, wish: Wish) {
   if @guests.at(guest).place is not none { fail Refusal.already_seated }
+
+  // allow(slow-guard): it checks that the guest is new to the room, which has at most six people.
   seat = @rooms.get_or_insert(name, Room.new(name)).join(edit mail, guest, wish)
   @guests.at_to_edit(guest).place = Place { room: name, seat }
-  @advance(edit mail, name)
 }
 
 fn Hall.leave(edit self, edit mail: Mail, guest: GuestId, place: Place) {
   @guests.at_to_edit(guest).place = none
   @rooms.at_to_edit(place.room).leave(edit mail, place.seat)
   @forget_departed(place.room)
-  @advance(edit mail, place.room)
-  if @rooms.at(place.room).is_empty() { @rooms.remove(place.room) }
 }
 
 // Otherwise connections that cut in and hang up could grow a room's leavers without limit.
@@ -160,7 +175,22 @@ fn Hall.forget_departed(edit self, room: Str) {
   }
 }
 
-fn Hall.advance(edit self, edit mail: Mail, room: Str) {
+// Has a room do whatever has come due, after a change or at its deadline. Returns the people who
+// were dancing, and any who have just begun.
+fn Hall.move_on(edit self, edit mail: Mail, name: Str) -> List<GuestId> {
+  edit room = @rooms.at_to_edit(name)
+  var dancers = room.dancing_guests()
+  advance(edit room, edit mail, @beat_time)
+  starters = room.dancing_guests().filter(guest => not dancers.has(guest))
+  if room.is_empty() { @rooms.remove(name) }
+
+  for guest in starters { @guests.at_to_edit(guest).begin_dance(Clock.monotonic()) }
+  dancers.extend(starters)
+  dancers
+}
+
+// Gives a room the time and the chance that it needs to move on.
+fn advance(edit room: Room, edit mail: Mail, beat_time: Duration) {
   // Each kind of dirt gets a random draw of its own, from too many to try them all. With one seed
   // for both, the spills would show a mop where the dust is. The house's chance is a third draw,
   // so that it's unrelated to both.
@@ -173,18 +203,7 @@ fn Hall.advance(edit self, edit mail: Mail, room: Str) {
   }
 
   seeds = Seeds { dust: new_seed(), spills: new_seed() }
-  cue = Cue { now: Clock.monotonic(), beat_time: @beat_time, seeds, chance: new_seed() }
-  were_dancing = @rooms.at(room).dancing_guests()
-  @rooms.at_to_edit(room).advance(edit mail, cue)
-
-  // A dancer can't be flooded. They hear nothing of onlookers, and of one cut-in per seat and beat.
-  mail.urgent_for.extend(were_dancing)
-  for guest in @rooms.at(room).dancing_guests() {
-    if were_dancing.has(guest) { continue }
-    mail.urgent_for.push(guest)
-    @restart_silence(guest)
-    @guests.at_to_edit(guest).outbox.allow_for_dance(cue.now)
-  }
+  room.advance(edit mail, Cue { now: Clock.monotonic(), beat_time, seeds, chance: new_seed() })
 }
 
 fn new_seed() -> u64 { u64(Random.below(Int.max_value())) }
@@ -202,9 +221,10 @@ pub fn Hall.can_dance(self, name: Str) -> Bool {
 }
 
 pub fn Hall.hurry(edit self, edit tx: Tx, room: Str) {
+  if not @rooms.has(room) { return }  // It may have emptied since it fell due.
   var mail = Mail.new()
-  if @rooms.has(room) { @advance(edit mail, room) }  // It may have emptied since it fell due.
-  @deliver(edit tx, mail)
+  dancers = @move_on(edit mail, room)
+  @deliver(edit tx, mail, Occasion { dancers })
 }
 
 pub fn Hall.abandon_dance(edit self, edit tx: Tx, name: Str) {
@@ -213,25 +233,22 @@ pub fn Hall.abandon_dance(edit self, edit tx: Tx, name: Str) {
   var mail = Mail.new()
   edit room = @rooms.get_to_edit(name) else return
   room.abandon_dance(edit mail, "The server has had a fault")
-  @deliver(edit tx, mail)
+  @deliver(edit tx, mail, Occasion {})
 }
 
-fn Hall.deliver(edit self, edit tx: Tx, mail: Mail) {
+fn Hall.deliver(edit self, edit tx: Tx, mail: Mail, occasion: Occasion) {
   // A letter goes to nobody but the guest that it's addressed to.
   claim before Hall.tell(_, _, guest, text, _) {
     mail.letters.any(letter => letter.to == guest and letter.text == text)
   }
 
-  for letter in mail.letters {
-    urgency: Urgency = if mail.urgent_for.has(letter.to) { :urgent } else { :paced }
-    @tell(edit tx, letter.to, letter.text, urgency)
-  }
+  for letter in mail.letters { @tell(edit tx, letter.to, letter.text, occasion) }
 }
 
-pub fn Hall.tell(edit self, edit tx: Tx, guest: GuestId, text: Str, urgency: Urgency) {
+pub fn Hall.tell(edit self, edit tx: Tx, guest: GuestId, text: Str, occasion: Occasion) {
   claim before Outbox.add(_, added, _, _) { added == text }
 
-  @guests.at_to_edit(guest).outbox.add(text, urgency, Clock.monotonic())
+  @guests.at_to_edit(guest).outbox.add(text, occasion.urgency_for(guest), Clock.monotonic())
   tx.wake_all(doorbell(guest))
 }
 

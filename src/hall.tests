@@ -14,11 +14,11 @@ test "a guest who falls behind keeps their connection, and the newest news" {
   var hall = Hall { beat_time: 30s }, tx = Tx.for_test()
   guest = hall.arrive()
   lines = List.filled_by(100, at => "{at.zero_pad(1023)}\n")
-  for line in lines { hall.tell(edit tx, guest, line, :urgent) }
+  for line in lines { hall.tell(edit tx, guest, line, Occasion { asker: guest }) }
 
-  outbox = hall.take_outbox(edit tx, guest)
-  expect not outbox.is_last
-  expect outbox.text == "! You fell behind, and missed some news.\n" + lines[65..].join("")
+  parcel = hall.take_outbox(edit tx, guest)
+  expect not parcel.is_last
+  expect parcel.text == "! You fell behind, and missed some news.\n" + lines[65..].join("")
 }
 
 test "an abandoned dance is never due again, and its room goes with the last guest" {

@@ -28,7 +28,7 @@ claim never uses Dance.choose except [Room.choose, Dance.choose_all]
 claim never uses Dance.choose_all except [Game.choose_for_house]
 claim never uses Game.house_steps except [Game.choose_for_house]
 claim never uses Game.choose_for_house except [Room.advance]
-claim never uses Room.advance except [Hall.advance]
+claim never uses Room.advance except [hall.advance]
 
 // A dance remembers what a leaver has seen for as long as they could come back.
 claim never uses Room.forget except [Hall.forget_departed]

@@ -13,10 +13,12 @@ const reserve = 5000  // This much of the burst is saved for news that has urgen
 // them by the megabyte for a client that had stopped reading, and the server couldn't tell.
 const max_held_size = 2 << 10
 
+const dance_refund = 2 << 10  // This covers the news of six people getting ready for a dance.
+
 const max_size = 64 << 10  // Half of this holds all the screens of one dance.
 const gap = "! You fell behind, and missed some news.\n"
 
-// Text may be urgent only if its reader decides how much of it there is.
+// pacing.stet says which text is which.
 pub type Urgency = urgent | paced
 
 // If `is_last` is set, the connection ends once the text has been sent.
@@ -77,7 +79,7 @@ fn Outbox.release(edit self, now: MonotonicTime) -> Text {
 
 // Makes up for the news of getting ready for a dance, so that no run of quick dances is a flood.
 pub fn Outbox.allow_for_dance(edit self, now: MonotonicTime) {
-  @allowance.refund(pace, now, max_held_size)
+  @allowance.refund(pace, now, dance_refund)
 }
 
 pub fn Outbox.drain(edit self, now: MonotonicTime) -> Parcel {

@@ -15,10 +15,7 @@ pub type GuestId = distinct Int
 
 pub data Letter { to: GuestId, text: Text }
 
-pub type Mail {
-  pub readonly letters: List<Letter> = [],
-  pub urgent_for: List<GuestId> = [],  // The hall doesn't pace these guests' letters.
-}
+pub type Mail { pub readonly letters: List<Letter> = [] }
 
 pub fn Mail.new() -> Mail { Mail {} }
 

@@ -7,6 +7,7 @@ import server/listener
 import ./commands
 import ./hall { Hall, Shared }
 import ./help
+import ./pacing { Occasion }
 import ./room { GuestId, Refusal }
 
 const max_line_size = 256
@@ -57,7 +58,7 @@ pub fn handle_connection(edit connection: listener.Connection) {
   }
 
   claim before listener.Connection.send(_, sent) {
-    any Hall.take_outbox returned outbox { sent == outbox.text.bytes }
+    any Hall.take_outbox returned parcel { sent == parcel.text.bytes }
   }
 
   claim never uses network except [
@@ -73,9 +74,9 @@ pub fn handle_connection(edit connection: listener.Connection) {
   loop {
     if uptake.has_stalled(connection.socket) { fail listener.EndReason.aborted }
 
-    outbox = shared_state.change(Shared, (state, tx) => state.take_outbox(edit tx, visit.guest))
-    connection.send(outbox.text)
-    if outbox.is_last { return }
+    parcel = shared_state.change(Shared, (state, tx) => state.take_outbox(edit tx, visit.guest))
+    connection.send(parcel.text)
+    if parcel.is_last { return }
 
     connection.mark_idle()
     line = connection.read_line_or(
@@ -101,7 +102,9 @@ fn handle_line(guest: GuestId, line: [u8]) {
 }
 
 fn tell(guest: GuestId, text: Str) {
-  shared_state.change(Shared, (state, tx) => state.tell(edit tx, guest, text, :urgent))
+  shared_state.change(Shared, (state, tx) => state.tell(edit tx, guest, text, Occasion {
+    asker: guest,
+  }))
 }
 
 pub fn send_goodbye(socket: net.Conn, reason: listener.EndReason) {

@@ -5,9 +5,11 @@ import tasks
 import ./commands { Command }
 import ./game { Seeds }
 import ./help
+import ./letters { GuestId, Mail }
 import ./outbox { Outbox, Parcel }
 import ./pacing { Occasion }
-import ./room { Cue, GuestId, Mail, Refusal, Room }
+import ./refusals { Refusal }
+import ./room { Cue, Room }
 import ./seats { Seat, Wish }
 import ./silence { Silence }
 

@@ -7,9 +7,10 @@ import server/listener
 import ./dance { Dance }
 import ./game { Game }
 import ./hall { Hall, Shared }
+import ./letters { Mail }
 import ./metronome
 import ./outbox { Outbox }
-import ./room { Mail, Room }
+import ./room { Room }
 import ./scores
 import ./silence { Silence }
 import ./square { Square }

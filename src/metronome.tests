@@ -1,5 +1,5 @@
 import sim
-import ./room { GuestId }
+import ./letters { GuestId }
 import ./seats { Wish }
 
 // A room that moves on draws seeds, so this makes it panic.

@@ -1,6 +1,6 @@
 // Whose text is paced. An outbox does the pacing.
+import ./letters { GuestId }
 import ./outbox { Urgency }
-import ./room { GuestId }
 
 // What some mail came of: the guest that it answers, if any, and the people who were dancing as the
 // room moved on, or began to.

@@ -4,50 +4,14 @@ part secrets/leavers_in_room
 
 import ./dance { Dance }
 import ./game { Game, Seeds }
+import ./letters { GuestId, Mail }
 import ./news
+import ./refusals { Refusal }
 import ./seats { Seat, Team, Tool, Wish, all_seats }
 import ./square { Square }
 import ./steps { Step }
 
 const last_call = 30s  // How long two ready couples wait for the rest of the room.
-
-pub type GuestId = distinct Int
-
-pub data Letter { to: GuestId, text: Text }
-
-pub type Mail { pub readonly letters: List<Letter> = [] }
-
-pub fn Mail.new() -> Mail { Mail {} }
-
-pub fn Mail.send(edit self, to: GuestId, text: Str) {
-  claim @letters == old @letters + [Letter { to, text }]
-  claim every guest: GuestId {
-    @sent_to(guest) == (old self).sent_to(guest) + if guest == to { text } else { "" }
-  }
-
-  @letters.push(Letter { to, text })
-}
-
-// All the text that a guest has been sent, in order.
-pub spec fn Mail.sent_to(self, guest: GuestId) -> [u8] {
-  opaque
-  @letters.flat_map(letter => if letter.to == guest { letter.text.bytes } else { [] })
-}
-
-// Why a command was turned down. Only its sender is told.
-pub table Refusal | message: Str {
-  no_seat         | "No such seat is free. Ask for another, or another room."
-  no_tool_named   | "To cut in on a dance, add broom or mop to your join. If you were in it, name the tool you had."
-  already_seated  | "You already have a seat. Say leave first."
-  not_seated      | "You aren't in a room. Say join first."
-  not_dancing     | "You aren't dancing. Say ready to be in the next dance."
-  already_ready   | "You're already down for the next dance."
-  already_dancing | "You're already dancing."
-  not_your_turn   | "You have no step to choose now. Wait for the beat."
-  no_seat_to_fill | "There's no seat to fill."
-  no_house_dancer | "There's no house dancer to dismiss."
-  dance_under_way | "Wait until the dance is over."
-}
 
 // What a room needs from outside to move on. The seeds are used only if a dance starts, and the
 // chance only if a house dancer has a tie to settle.

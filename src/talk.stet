@@ -7,8 +7,9 @@ import server/listener
 import ./commands
 import ./hall { Hall, Shared }
 import ./help
+import ./letters { GuestId }
 import ./pacing { Occasion }
-import ./room { GuestId, Refusal }
+import ./refusals { Refusal }
 
 const max_line_size = 256
 const not_understood = "! I don't know that one. Say help.\n"

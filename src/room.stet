@@ -1,4 +1,5 @@
 // One ballroom and the players in it. It uses no ports: what it has to say goes into a Mail.
+part room/seating, room/house_seats, room/views, room/announcements
 part secrets/worlds, secrets/dirt_in_room, secrets/choices_in_room, secrets/house_in_room
 part secrets/leavers_in_room
 
@@ -63,146 +64,6 @@ fn Room.seats_taken(self, team: Team) -> Int {
   Tool.all.count(tool => @is_taken(Seat { team, tool }))
 }
 
-spec fn Room.is_open(self, seat: Seat) -> Bool {
-  not @members.has(seat) and not @house.has(seat) and not @is_dancing(seat)
-}
-
-spec fn Room.would_show_other_dirt(self, seat: Seat, guest: GuestId) -> Bool {
-  @is_dancing(seat) and @leavers.get(guest) is some(tool) and tool != seat.tool
-}
-
-spec fn Room.gives_way(self, seat: Seat, guest: GuestId) -> Bool {
-  @house.has(seat) and not @would_show_other_dirt(seat, guest) and not @had_cut_in_this_beat(seat)
-}
-
-fn Room.had_cut_in_this_beat(self, seat: Seat) -> Bool {
-  claim if result { @cut_ins.has(seat) }
-
-  @game is some(game) and @cut_ins.get(seat) == game.dance.beats_played
-}
-
-pub fn Room.join(edit self, edit mail: Mail, guest: GuestId, wish: Wish) -> Seat {
-  require every _, member in @members { member.guest != guest }
-
-  spec before = old self
-  spec has_empty_seat = any seat: Seat { wish.allows(seat) and before.is_open(seat) }
-  spec has_house_seat = any seat: Seat { wish.allows(seat) and before.gives_way(seat, guest) }
-
-  claim succeeds
-    == (has_empty_seat or any seat: Seat {
-      wish.allows(seat)
-        and before.gives_way(seat, guest)
-        and (wish.tool == seat.tool or not before.is_dancing(seat))
-    })
-
-  claim (fails :no_tool_named) == (fails and has_house_seat)
-  claim if fails { identical(self, before) and mail == old mail }
-  claim if succeeds {
-    wish.allows(result)
-      and if has_empty_seat { before.is_open(result) } else { before.gives_way(result, guest) }
-  }
-
-  claim if succeeds { @seat_of(guest) == result and not @is_ready(result) }
-  claim if succeeds and @is_dancing(result) { @had_cut_in_this_beat(result) }
-
-  // No person loses their seat, and a beat that was waiting for someone still is.
-  claim every seat, member in before.members { @members.get(seat) == member }
-  claim every now: MonotonicTime { not before.is_waiting(now) or @is_waiting(now) }
-
-  // The newcomer gets only their view, and no news of their own arrival.
-  claim if succeeds { @view(result) returns _ }
-  claim if succeeds {
-    every other: GuestId {
-      mail.sent_to(other)
-        == (old mail).sent_to(other)
-          + if other == guest {
-            "You are {result.title()} in {@name}.\n{@view(result)}".bytes
-          } else {
-            before.word_of_newcomer(other, result)
-          }
-    }
-  }
-
-  seat = @free_seat(wish) else @house_seat(guest, wish) else fail @why_no_seat(guest, wish)
-  if @house.has(seat) { @tell_of(edit mail, seat, "(house) has left") }
-  @tell_of(edit mail, seat, "has arrived")
-  @house.swap_remove(seat)
-  @members[seat] = Member { guest }
-  if @game is some(game) and @is_dancing(seat) { @cut_ins[seat] = game.dance.beats_played }
-  @show(edit mail, seat, "You are {seat.title()} in {@name}.\n")
-  seat
-}
-
-// Prefers a seat that completes a couple. A seat in the dance stays closed even if it's empty, or a
-// broom could come back as a mop and see both kinds of dirt.
-fn Room.free_seat(self, wish: Wish) -> Seat? {
-  free =
-    all_seats().filter(seat => wish.allows(seat) and not @is_taken(seat) and not @is_dancing(seat))
-  free.first_where(seat => @is_taken(seat.partner())) else free.first()
-}
-
-// Prefers a seat whose partner is a person. Someone who left this dance has seen one kind of its
-// dirt, so they can come back only with the same tool. They aren't known on a new connection, so
-// anyone who cuts in on a dance has to name their tool.
-fn Room.house_seat(self, guest: GuestId, wish: Wish) -> Seat? {
-  offered = all_seats().filter(seat => {
-    may_dance = wish.tool is not none and @leavers.get(guest) != seat.tool.other()
-    is_on_offer = @house.has(seat) and not @had_cut_in_this_beat(seat)
-    wish.allows(seat) and is_on_offer and (may_dance or not @is_dancing(seat))
-  })
-
-  offered.first_where(seat => @members.has(seat.partner())) else offered.first()
-}
-
-fn Room.why_no_seat(self, guest: GuestId, wish: Wish) -> Refusal {
-  would_tool_help = wish.tool is none
-    and Tool.all.any(tool => @house_seat(guest, Wish { ..wish, tool }) is not none)
-  if would_tool_help { :no_tool_named } else { :no_seat }
-}
-
-// The house takes its seat back from someone who cut in during this dance.
-pub fn Room.leave(edit self, edit mail: Mail, seat: Seat) {
-  if @members.get(seat) is some(member) and @is_dancing(seat) { @leavers[member.guest] = seat.tool }
-
-  had_cut_in = @cut_ins.has(seat)
-  @members.swap_remove(seat)
-  if had_cut_in { @house.add(seat) }
-  @tell_of(edit mail, seat, "has left")
-  if had_cut_in { @tell_of(edit mail, seat, "(house) has arrived") }
-}
-
-// This is only for a guest who can never come back.
-pub fn Room.forget(edit self, leaver: GuestId) { @leavers.swap_remove(leaver) }
-
-// Seats house dancers, at the request of the person in `seat`.
-pub fn Room.invite(edit self, edit mail: Mail, seat: Seat, team: Team?) {
-  if @game is not none and team is not none { fail Refusal.dance_under_way }
-  rival = if team is none and @game is none { @rival_to_invite(seat.team) } else { none }
-  invited = @empty_seats(team else seat.team, rival)
-  if invited.is_empty() { fail Refusal.no_seat_to_fill }
-  @tell_of_house(edit mail, invited, "has arrived")
-  @house.extend(invited)
-}
-
-fn Room.empty_seats(self, team: Team, rival: Team?) -> List<Seat> {
-  all_seats().filter(seat => (seat.team == team or seat.team == rival) and not @is_taken(seat))
-}
-
-// The couple to complete so that `own` has someone to dance against, if one is needed.
-fn Room.rival_to_invite(self, own: Team) -> Team? {
-  rivals = Team.all.filter(team => team != own)
-  if rivals.any(team => @seats_taken(team) == 2) { return none }
-  rivals.first_where(team => @seats_taken(team) == 1) else rivals.first()
-}
-
-pub fn Room.dismiss(edit self, edit mail: Mail, team: Team?) {
-  if @game is not none { fail Refusal.dance_under_way }
-  dismissed = all_seats().filter(seat => @house.has(seat) and (team is none or team == seat.team))
-  if dismissed.is_empty() { fail Refusal.no_house_dancer }
-  @tell_of_house(edit mail, dismissed, "has left")
-  @house.retain(seat => not dismissed.has(seat))
-}
-
 fn Room.is_dancing(self, seat: Seat) -> Bool { @game is some(game) and game.dance.has(seat.team) }
 
 // The seats in the dance whose people are still here.
@@ -233,52 +94,6 @@ pub fn Room.choose(edit self, seat: Seat, step: Step) {
   if not @is_dancing(seat) { fail Refusal.not_dancing }
   edit game = @game else panic("there's no dance")
   if not game.choose(seat, step) { fail Refusal.not_your_turn }
-}
-
-// Sends a seat's view to the guest who holds it. The floor is drawn in no other way.
-pub fn Room.show(self, edit mail: Mail, seat: Seat, preface: Str = "") {
-  claim every guest: GuestId {
-    mail.sent_to(guest)
-      == (old mail).sent_to(guest)
-        + if @seat_of(guest) == seat { preface + @view(seat) } else { "" }
-  }
-
-  // Like the other `returns _` claims here, this lets the proofs in secrets/ use the one above.
-  claim @view(seat) returns _
-
-  // Only a dancer is shown any dirt, and only their own kind.
-  claim before Square.seen_by(_, tool) { tool == seat.tool and @is_dancing(seat) }
-
-  mail.send(@members[seat].guest, preface + @view(seat))
-}
-
-// A dancer sees the floor. Anyone else sees only who is here.
-fn Room.view(self, seat: Seat) -> Text {
-  if @game is some(game) and @is_dancing(seat) { return game.screen(seat) }
-  @roll_call(seat, @game is not none)
-}
-
-fn Room.roll_call(self, seat: Seat, is_under_way: Bool) -> Text {
-  present = all_seats().filter(each => @is_taken(each))
-  names = present.map(each => each.title() + @badge(each))
-  status = if is_under_way {
-    "A dance is under way."
-  } else if @deadline is not none and @can_dance() {  // A newcomer may have just put it off.
-    "Last call! The couples who are ready start within {last_call}."
-  } else if @ready_teams().size >= 2 and not @can_dance() {
-    "A dance needs a person in a ready couple."
-  } else {
-    "A dance needs two couples who are ready."
-  }
-
-  prompt = if @is_ready(seat) { "" } else { "> Say ready to be in the next dance.\n" }
-  is_short = Team.all.count(team => @seats_taken(team) == 2) < 2 or not @is_taken(seat.partner())
-  hint = if is_short and not is_under_way { "> Short of dancers? Say invite.\n" } else { "" }
-  "Here: {names.join(", ")}.\n{status}\n{prompt}{hint}"
-}
-
-fn Room.badge(self, seat: Seat) -> Str {
-  if @house.has(seat) { " (house)" } else if @is_ready(seat) { " (ready)" } else { "" }
 }
 
 fn Room.is_ready(self, seat: Seat) -> Bool {
@@ -554,52 +369,4 @@ fn Room.begin_beat(edit self, edit mail: Mail, cue: Cue) {
 
     if @is_dancing(seat) { @show(edit mail, seat) }
   }
-}
-
-// Dancers hear nothing of onlookers, who could otherwise flood their screens by coming and going.
-spec fn Room.hears_of(self, guest: GuestId, subject: Seat) -> Bool {
-  @seat_of(guest) is some(seat) and (@is_dancing(subject) or not @is_dancing(seat))
-}
-
-fn Room.tell_of(self, edit mail: Mail, subject: Seat, deed: Str) {
-  claim every guest: GuestId {
-    hears = @hears_of(guest, subject)
-    mail.sent_to(guest)
-      == (old mail).sent_to(guest) + if hears { "{subject.title()} {deed}.\n" } else { "" }
-  }
-
-  for seat, member in @members {
-    if @is_dancing(subject) or not @is_dancing(seat) {
-      mail.send(member.guest, "{subject.title()} {deed}.\n")
-    }
-  }
-}
-
-spec fn Room.word_of_newcomer(self, guest: GuestId, seat: Seat) -> [u8] {
-  if not @hears_of(guest, seat) { return [] }
-  farewell = if @house.has(seat) { "{seat.title()} (house) has left.\n".bytes } else { [] }
-  farewell + "{seat.title()} has arrived.\n".bytes
-}
-
-spec fn Room.word_of_house(self, guest: GuestId, subjects: [Seat], deed: Str) -> [u8] {
-  subjects.flat_map(subject => {
-    if @hears_of(guest, subject) { "{subject.title()} (house) {deed}.\n".bytes } else { [] }
-  })
-}
-
-fn Room.tell_of_house(self, edit mail: Mail, subjects: [Seat], deed: Str) {
-  claim every guest: GuestId {
-    mail.sent_to(guest) == (old mail).sent_to(guest) + @word_of_house(guest, subjects, deed)
-  }
-
-  for subject in subjects { @tell_of(edit mail, subject, "(house) {deed}") }
-}
-
-fn Room.announce(self, edit mail: Mail, text: Str) {
-  claim every guest: GuestId {
-    mail.sent_to(guest)
-      == (old mail).sent_to(guest) + if @seat_of(guest) is none { "" } else { text }
-  }
-
-  for _, member in @members { mail.send(member.guest, text) }
 }

@@ -172,7 +172,7 @@ fn Hall.leave(edit self, edit mail: Mail, guest: GuestId, place: Place) {
 fn Hall.forget_departed(edit self, room: Str) {
   claim before Room.forget(_, guest) { not (old @guests).has(guest) }
 
-  for leaver in @rooms.at(room).leavers.keys() {
+  for leaver in @rooms.at(room).leavers() {
     if not @guests.has(leaver) { @rooms.at_to_edit(room).forget(leaver) }
   }
 }

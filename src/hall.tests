@@ -69,7 +69,7 @@ test "a dance remembers a leaver who is still connected, and doesn't pile up tho
     visitor = hall.arrive()
     hall.run(edit tx, visitor, :join("attic", Wish { team: :a, tool: :mop }))
     hall.depart(edit tx, visitor)
-    expect hall.rooms.at("attic").leavers.keys() == [mop, visitor]
+    expect hall.rooms.at("attic").leavers() == [mop, visitor]
   }
 }
 

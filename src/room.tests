@@ -27,7 +27,7 @@ fn Mail.text_for(self, guest: Int) -> Text {
 // Dances at random to the end. Partners mostly agree, so that they cover some ground.
 fn Room.dance_out(edit self, edit mail: Mail, seed: u64) {
   var rng = random.new(seed)
-  while @game is some(game) {
+  while @game() is some(game) {
     awaited = @dancers().filter(seat => game.dance.awaits(seat))
     plans = Team.all.map(_ => rng.below(8))
     for seat in awaited {
@@ -71,7 +71,7 @@ test "a dance needs two couples" {
   var mail = Mail.new()
   var room = ready_room(edit mail, players)
   room.advance(edit mail, cue)
-  expect (room.game is not none) == (players == 4)
+  expect (room.game() is not none) == (players == 4)
 }
 
 test "the lead changes hands for the next dance" {
@@ -110,14 +110,14 @@ test "a beat is played at its deadline, however the others keep busy" {
   room.advance(edit mail, cue)
   room.choose(Seat { team: :a, tool: :broom }, :e)
   room.advance(edit mail, after(9999ms))
-  expect room.game?.dance.beats_played == 0
+  expect room.game()?.dance.beats_played == 0
 
   room.advance(edit mail, after(10s))
   expect mail.text_for(1).contains("A glides east.\nB misses the beat.\n")
 
   // A server that was held up doesn't skip beats to catch up.
   room.advance(edit mail, after(1h))
-  expect room.game?.dance.beats_played == 2
+  expect room.game()?.dance.beats_played == 2
 }
 
 test "a last call is canceled if a ready couple breaks up" {
@@ -129,7 +129,7 @@ test "a last call is canceled if a ready couple breaks up" {
   room.leave(edit mail, Seat { team: :a, tool: :mop })
   room.advance(edit mail, after(30s))
   expect mail.text_for(0).ends_with("The dance is put off until two couples are ready.\n")
-  expect room.game is none and room.deadline is none
+  expect room.phase is :gathering
 }
 
 test "someone who isn't ready can't put off the last call" {
@@ -142,9 +142,9 @@ test "someone who isn't ready can't put off the last call" {
     room.advance(edit mail, after(1s * second))
   }
 
-  expect room.game is none
+  expect room.game() is none
   room.advance(edit mail, after(30s))
-  expect room.game is not none
+  expect room.game() is not none
 }
 
 fn seat_shown_as(symbol: Str) -> Seat {
@@ -265,7 +265,7 @@ test "whatever people do in a dance, the house loses no seat, and gives each up 
 
   var ever_house = copy room.house, cut_ins = Set<(Seat, Int)>()
   for at, (seat, antic) in antics {
-    beat = room.game?.dance.beats_played else break
+    beat = room.game()?.dance.beats_played else break
     if antic is :come_or_go | :drop_in and not room.members.has(seat) {
       is_offered = ever_house.has(seat) and cut_ins.add((seat, beat))
       (guest, wish) = (GuestId(10 + at), Wish { team: seat.team, tool: seat.tool })
@@ -301,7 +301,7 @@ test "the house has no last call once the only ready person has gone" {
   room.leave(edit mail, seat_shown_as("A"))
   room.invite(edit mail, latecomer, :a)
   room.advance(edit mail, after(30s))
-  expect room.ready_teams() == [:a, :b] and room.game is none and room.deadline is none
+  expect room.ready_teams() == [:a, :b] and room.phase is :gathering
 }
 
 type Event =
@@ -342,9 +342,9 @@ test "whatever the players did, the music ends if they all go quiet" (events: Li
   elapsed = room.go_through(edit mail, events)
 
   // A couple that's sitting out may be down for the next dance, against a house couple.
-  dances = if room.game is not none and room.can_dance() { 2 } else { 1 }
+  dances = if room.game() is not none and room.can_dance() { 2 } else { 1 }
   for round in 1..=37 * dances { room.advance(edit mail, after(elapsed + 30s * round)) }
-  expect room.game is none and room.deadline is none
+  expect room.phase is :gathering
 }
 
 test "an onlooker who is ready gets the next dance with the house, and then the music ends" {
@@ -371,12 +371,12 @@ test "whatever the players did, a room truly says if a dance is coming" (events:
   var mail = Mail.new()
   var room = ready_room(edit mail, each(3..=6))
   elapsed = room.go_through(edit mail, events)
-  is_under_way = room.game is not none
+  is_under_way = room.game() is not none
   views = room.members.keys().filter(seat => not room.is_dancing(seat)).map(seat => room.view(seat))
   lacking = if room.ready_teams().size < 2 { "two couples" } else { "a person" }
 
   room.advance(edit mail, after(elapsed + 30s))
-  is_coming = not is_under_way and room.game is not none
+  is_coming = not is_under_way and room.game() is not none
   for view in views {
     expect view.contains("A dance is under way.") == is_under_way
     expect view.contains("A dance needs {lacking}") == (not is_under_way and not is_coming)
@@ -399,7 +399,7 @@ test "however the seats are filled, look gives the true reason to wait, and says
   }
 
   room.advance(edit mail, cue)
-  if room.game is not none { return }
+  if room.game() is not none { return }
 
   complete = couples.filter(couple => not couple.has(:nobody))
   ready = complete.filter(couple => not couple.has(:person))
@@ -427,9 +427,9 @@ test "whatever the players did, the house misses no beat, and only a person is w
   room.invite(edit mail, seat_shown_as("A"), each(none, some(Team.c)))
   elapsed = room.go_through(edit mail, events)
   people = room.members.keys()
-  game = room.game else {
+  game = room.game() else {
     has_couple = people.any(seat => room.members[seat].is_ready and room.is_ready(seat.partner()))
-    expect (room.deadline is not none) == (has_couple and room.ready_teams().size >= 2)
+    expect (room.phase is :last_call(_)) == (has_couple and room.ready_teams().size >= 2)
     return
   }
 
@@ -451,7 +451,7 @@ test "dancers say ready again for each dance, and someone who sat out stays read
   var mail = Mail.new()
   var room = ready_room(edit mail, players)
   for wait in [0s, 30s] {
-    if room.game is none { room.advance(edit mail, after(wait)) }
+    if room.game() is none { room.advance(edit mail, after(wait)) }
   }
 
   room.dance_out(edit mail, 1)

@@ -3,35 +3,35 @@ part of room
 
 // This takes no Mail, because nobody is to hear of a choice before the beat is played.
 pub fn Room.choose(edit self, seat: Seat, step: Step) {
-  claim succeeds == (old @game is some(game) and game.dance.is_turn_of(seat))
+  claim succeeds == ((old self).game() is some(game) and game.dance.is_turn_of(seat))
   claim before Dance.choose(_, chooser, chosen) { chooser == seat and chosen == step }
   claim if succeeds { Dance.choose returned true }
 
   if not @is_dancing(seat) { fail Refusal.not_dancing }
-  edit game = @game else panic("there's no dance")
-  if not game.choose(seat, step) { fail Refusal.not_your_turn }
+  :dancing(round) = edit @phase else panic("there's no dance")
+  if not round.game.choose(seat, step) { fail Refusal.not_your_turn }
 }
 
 // Whether a dancer who is still here has a step to choose, and time left to choose it.
 spec fn Room.is_waiting(self, now: MonotonicTime) -> Bool {
-  @game is some(game)
+  @game() is some(game)
     and not @is_due(now)
     and any seat, _ in @members { game.dance.is_turn_of(seat) }
 }
 
 spec fn Room.beats_left(self) -> Int {
-  if @game is some(game) { 36 - game.dance.beats_played } else { 0 }
+  if @game() is some(game) { 36 - game.dance.beats_played } else { 0 }
 }
 
 // Nobody waits for the house, or for a dancer who has left.
 fn Room.has_every_choice(self) -> Bool {
-  @game is some(game) and not @dancers().any(seat => game.dance.awaits(seat))
+  @game() is some(game) and not @dancers().any(seat => game.dance.awaits(seat))
 }
 
 fn Room.is_time_for_beat(self, now: MonotonicTime) -> Bool {
-  claim result == (@game is not none and not @is_waiting(now))
+  claim result == (@game() is not none and not @is_waiting(now))
 
-  @game is not none and (@has_every_choice() or @is_due(now))
+  @game() is not none and (@has_every_choice() or @is_due(now))
 }
 
 fn Room.play_beats(edit self, edit mail: Mail, cue: Cue) {
@@ -41,7 +41,7 @@ fn Room.play_beats(edit self, edit mail: Mail, cue: Cue) {
   claim identical(after_beats(old self, old mail, cue), some(World { room: self, mail }))
   claim if (old self).is_time_for_beat(cue.now) {
     @beats_left() < (old self).beats_left()
-      and (@game is none or @deadline == cue.now + cue.beat_time)
+      and (@game() is none or @due_time() == cue.now + cue.beat_time)
   } else {
     identical(self, old self) and mail == old mail
   }
@@ -53,7 +53,7 @@ fn Room.play_beats(edit self, edit mail: Mail, cue: Cue) {
     invariant (identical(self, old self) and mail == old mail)
       or ((old self).is_time_for_beat(cue.now)
         and @beats_left() < (old self).beats_left()
-        and (@game is none or @deadline == cue.now + cue.beat_time))
+        and (@game() is none or @due_time() == cue.now + cue.beat_time))
 
     @play_beat(edit mail, cue)
   }
@@ -62,12 +62,12 @@ fn Room.play_beats(edit self, edit mail: Mail, cue: Cue) {
 fn Room.play_beat(edit self, edit mail: Mail, cue: Cue) {
   claim @beats_left() == (old self).beats_left() - 1
   claim identical(@members, old @members)
-  claim @game is none or identical(@leavers, old @leavers)
-  claim @game is none or identical(@cut_ins, old @cut_ins)
-  claim @game is none or every seat: Seat { @is_dancing(seat) == (old self).is_dancing(seat) }
+  claim @game() is none or identical(@cut_ins(), (old self).cut_ins())
+  claim @game() is none or @due_time() == cue.now + cue.beat_time
+  claim @game() is none or every seat: Seat { @is_dancing(seat) == (old self).is_dancing(seat) }
   claim (old self).is_deserted() or not @is_deserted()
   claim every seat, _ in @members {
-    if @game is none or @is_dancing(seat) { @view(seat) returns _ }
+    if @game() is none or @is_dancing(seat) { @view(seat) returns _ }
   }
 
   // The house chooses for no person, even one who cut in on this beat.
@@ -76,29 +76,30 @@ fn Room.play_beat(edit self, edit mail: Mail, cue: Cue) {
   }
 
   // The whole room hears the news, and the last beat's scores.
-  claim old @game is some(game)
+  claim (old self).game() is some(game)
     and game.after_house(@house, cue.chance) is some(chosen)
     and chosen.after_beat() is some((next, text))
-    and (if next.dance.is_over() { @game is none } else { @game == next })
+    and (if next.dance.is_over() { @game() is none } else { @game() == next })
     and every guest: GuestId {
       mail.sent_to(guest)
         == (old mail).sent_to(guest) + match @seat_of(guest) {
           none => ""
-          some(seat) if @game is none => "\n{text}\n{@view(seat)}"
+          some(seat) if @game() is none => "\n{text}\n{@view(seat)}"
           some(seat) if @is_dancing(seat) => "\n{text}{@view(seat)}"
           some(_) => "\n{text}"
         }
     }
 
-  edit game = @game else panic("there's no dance")
+  :dancing(round) = edit @phase else panic("there's no dance")
 
   // Nothing that a house dancer goes by changes during a beat, so choosing now is the same as
   // choosing at its start. It also means that a room never holds an unplayed step of the house's.
-  game.choose_for_house(@house, cue.chance)
-  text = game.play_beat()
-  is_over = game.dance.is_over()
+  round.game.choose_for_house(@house, cue.chance)
+  text = round.game.play_beat()
+  round.beat_ends = cue.now + cue.beat_time
+  is_over = round.game.dance.is_over()
   @announce(edit mail, "\n{text}")
-  if is_over { @end_dance(edit mail) } else { @begin_beat(edit mail, cue) }
+  if is_over { @end_dance(edit mail) } else { @show_dancers(edit mail) }
 }
 
 pub fn Room.abandon_dance(edit self, edit mail: Mail, why: Str) {
@@ -107,14 +108,7 @@ pub fn Room.abandon_dance(edit self, edit mail: Mail, why: Str) {
 }
 
 fn Room.end_dance(edit self, edit mail: Mail) {
-  claim identical(self, Room {
-    ..old self,
-    game: none,
-    leavers: Map(),
-    cut_ins: Map(),
-    deadline: none,
-  })
-
+  claim identical(self, Room { ..old self, phase: :gathering })
   claim every seat, _ in @members { @view(seat) returns _ }
   claim every guest: GuestId {
     mail.sent_to(guest)
@@ -122,10 +116,7 @@ fn Room.end_dance(edit self, edit mail: Mail) {
         + if @seat_of(guest) is some(seat) { "\n" + @view(seat) } else { "" }
   }
 
-  @game = none
-  @leavers = Map()
-  @cut_ins = Map()
-  @deadline = none
+  @phase = :gathering
   for seat, _ in @members {
     invariant every guest: GuestId {
       mail.sent_to(guest)
@@ -134,34 +125,5 @@ fn Room.end_dance(edit self, edit mail: Mail) {
     }
 
     @show(edit mail, seat, "\n")
-  }
-}
-
-fn Room.begin_beat(edit self, edit mail: Mail, cue: Cue) {
-  claim identical(self, Room { ..old self, deadline: cue.now + cue.beat_time })
-  claim every seat, _ in @members { not @is_dancing(seat) or @view(seat) returns _ }
-  claim every guest: GuestId {
-    mail.sent_to(guest)
-      == (old mail).sent_to(guest)
-        + if @seat_of(guest) is some(seat) and @is_dancing(seat) { @view(seat) } else { "" }
-  }
-
-  @deadline = cue.now + cue.beat_time
-  for seat, _ in @members {
-    invariant every own, _ in @members {
-      _rest.has(own) or not @is_dancing(own) or @view(own) returns _
-    }
-
-    invariant every guest: GuestId {
-      mail.sent_to(guest)
-        == (old mail).sent_to(guest)
-          + if @seat_of(guest) is some(own) and not _rest.has(own) and @is_dancing(own) {
-            @view(own)
-          } else {
-            ""
-          }
-    }
-
-    if @is_dancing(seat) { @show(edit mail, seat) }
   }
 }

@@ -1,7 +1,7 @@
 // Getting ready for a dance, the last call, and the start.
 part of room
 
-const last_call = 30s  // How long two ready couples wait for the rest of the room.
+const last_call_time = 30s  // How long two ready couples wait for the rest of the room.
 
 pub fn Room.mark_ready(edit self, edit mail: Mail, seat: Seat) {
   if @is_dancing(seat) { fail Refusal.already_dancing }
@@ -36,29 +36,30 @@ pub fn Room.can_dance(self) -> Bool {
 }
 
 fn Room.gather(edit self, edit mail: Mail, cue: Cue) {
-  claim if old @game is none { not @is_deserted() }
-  claim if @game is none and @deadline is not none { @has_person_ready() }
+  claim if old @phase is not :dancing(_) { not @is_deserted() }
+  claim if @phase is :last_call(_) { @has_person_ready() }
 
   if not @can_dance() {
-    if @deadline is not none {
+    if @phase is :last_call(_) {
       @announce(edit mail, "The dance is put off until two couples are ready.\n")
     }
 
-    @deadline = none
+    @phase = :gathering
   } else if @members.all((seat, _) => @is_in_ready_couple(seat)) or @is_due(cue.now) {
     @start_dance(edit mail, cue)
-  } else if @deadline is none {
-    @deadline = cue.now + last_call
-    @announce(edit mail, "Last call! The couples who are ready start in {last_call}.\n")
+  } else if @phase is :gathering {
+    @phase = :last_call(cue.now + last_call_time)
+    @announce(edit mail, "Last call! The couples who are ready start in {last_call_time}.\n")
   }
 }
 
 fn Room.start_dance(edit self, edit mail: Mail, cue: Cue) {
-  claim @game == Game.new((old self).ready_teams(), old @next_leader, cue.seeds)
+  claim @game() == Game.new((old self).ready_teams(), old @next_leader, cue.seeds)
+  claim @due_time() == cue.now + cue.beat_time
   claim identical(@members, no_longer_ready(old @members, (old self).ready_teams()))
-  claim @game is some(game) and news.opening(game.dance, cue.beat_time) returns _
+  claim @game() is some(game) and news.opening(game.dance, cue.beat_time) returns _
   claim every seat, _ in @members { not @is_dancing(seat) or @view(seat) returns _ }
-  claim @game is some(game) and every guest: GuestId {
+  claim @game() is some(game) and every guest: GuestId {
     opening = news.opening(game.dance, cue.beat_time)
     mail.sent_to(guest)
       == (old mail).sent_to(guest) + match @seat_of(guest) {
@@ -71,10 +72,10 @@ fn Room.start_dance(edit self, edit mail: Mail, cue: Cue) {
   teams = @ready_teams()
   game = Game.new(teams, @next_leader, cue.seeds)
   @announce(edit mail, news.opening(game.dance, cue.beat_time))
-  @game = game
+  @phase = :dancing(Round { game, beat_ends: cue.now + cue.beat_time })
   @next_leader = @next_leader.other()
   @members = no_longer_ready(@members, teams)
-  @begin_beat(edit mail, cue)
+  @show_dancers(edit mail)
 }
 
 fn no_longer_ready(take members: Map<Seat, Member>, teams: [Team]) -> Map<Seat, Member> {

@@ -3,8 +3,8 @@ part of room
 
 // Seats house dancers, at the request of the person in `seat`.
 pub fn Room.invite(edit self, edit mail: Mail, seat: Seat, team: Team?) {
-  if @game is not none and team is not none { fail Refusal.dance_under_way }
-  rival = if team is none and @game is none { @rival_to_invite(seat.team) } else { none }
+  if @game() is not none and team is not none { fail Refusal.dance_under_way }
+  rival = if team is none and @game() is none { @rival_to_invite(seat.team) } else { none }
   invited = @empty_seats(team else seat.team, rival)
   if invited.is_empty() { fail Refusal.no_seat_to_fill }
   @tell_of_house(edit mail, invited, "has arrived")
@@ -23,7 +23,7 @@ fn Room.rival_to_invite(self, own: Team) -> Team? {
 }
 
 pub fn Room.dismiss(edit self, edit mail: Mail, team: Team?) {
-  if @game is not none { fail Refusal.dance_under_way }
+  if @game() is not none { fail Refusal.dance_under_way }
   dismissed = all_seats().filter(seat => @house.has(seat) and (team is none or team == seat.team))
   if dismissed.is_empty() { fail Refusal.no_house_dancer }
   @tell_of_house(edit mail, dismissed, "has left")

@@ -5,20 +5,6 @@ spec fn Room.is_open(self, seat: Seat) -> Bool {
   not @members.has(seat) and not @house.has(seat) and not @is_dancing(seat)
 }
 
-spec fn Room.would_show_other_dirt(self, seat: Seat, guest: GuestId) -> Bool {
-  @is_dancing(seat) and @leavers.get(guest) is some(tool) and tool != seat.tool
-}
-
-spec fn Room.gives_way(self, seat: Seat, guest: GuestId) -> Bool {
-  @house.has(seat) and not @would_show_other_dirt(seat, guest) and not @had_cut_in_this_beat(seat)
-}
-
-fn Room.had_cut_in_this_beat(self, seat: Seat) -> Bool {
-  claim if result { @cut_ins.has(seat) }
-
-  @game is some(game) and @cut_ins.get(seat) == game.dance.beats_played
-}
-
 pub fn Room.join(edit self, edit mail: Mail, guest: GuestId, wish: Wish) -> Seat {
   require every _, member in @members { member.guest != guest }
 
@@ -66,7 +52,7 @@ pub fn Room.join(edit self, edit mail: Mail, guest: GuestId, wish: Wish) -> Seat
   @tell_of(edit mail, seat, "has arrived")
   @house.swap_remove(seat)
   @members[seat] = Member { guest }
-  if @game is some(game) and @is_dancing(seat) { @cut_ins[seat] = game.dance.beats_played }
+  @note_arrival(seat)
   @show(edit mail, seat, "You are {seat.title()} in {@name}.\n")
   seat
 }
@@ -79,35 +65,28 @@ fn Room.free_seat(self, wish: Wish) -> Seat? {
   free.first_where(seat => @is_taken(seat.partner())) else free.first()
 }
 
-// Prefers a seat whose partner is a person. Someone who left this dance has seen one kind of its
-// dirt, so they can come back only with the same tool. They aren't known on a new connection, so
-// anyone who cuts in on a dance has to name their tool.
+// Prefers a seat whose partner is a person.
 fn Room.house_seat(self, guest: GuestId, wish: Wish) -> Seat? {
-  offered = all_seats().filter(seat => {
-    may_dance = wish.tool is not none and @leavers.get(guest) != seat.tool.other()
-    is_on_offer = @house.has(seat) and not @had_cut_in_this_beat(seat)
-    wish.allows(seat) and is_on_offer and (may_dance or not @is_dancing(seat))
-  })
-
+  offered = @house_seats_for(wish).filter(seat => @cut_in_refusal(guest, wish, seat) is none)
   offered.first_where(seat => @members.has(seat.partner())) else offered.first()
 }
 
 fn Room.why_no_seat(self, guest: GuestId, wish: Wish) -> Refusal {
-  would_tool_help = wish.tool is none
-    and Tool.all.any(tool => @house_seat(guest, Wish { ..wish, tool }) is not none)
+  would_tool_help =
+    @house_seats_for(wish).any(seat => @cut_in_refusal(guest, wish, seat) == :no_tool_named)
   if would_tool_help { :no_tool_named } else { :no_seat }
 }
 
-// The house takes its seat back from someone who cut in during this dance.
-pub fn Room.leave(edit self, edit mail: Mail, seat: Seat) {
-  if @members.get(seat) is some(member) and @is_dancing(seat) { @leavers[member.guest] = seat.tool }
-
-  had_cut_in = @cut_ins.has(seat)
-  @members.swap_remove(seat)
-  if had_cut_in { @house.add(seat) }
-  @tell_of(edit mail, seat, "has left")
-  if had_cut_in { @tell_of(edit mail, seat, "(house) has arrived") }
+fn Room.house_seats_for(self, wish: Wish) -> List<Seat> {
+  all_seats().filter(seat => wish.allows(seat) and @house.has(seat))
 }
 
-// This is only for a guest who can never come back.
-pub fn Room.forget(edit self, leaver: GuestId) { @leavers.swap_remove(leaver) }
+pub fn Room.leave(edit self, edit mail: Mail, seat: Seat) {
+  if @members.get(seat) is some(member) { @note_leaver(member.guest, seat) }
+
+  is_taken_back = @goes_back_to_house(seat)
+  @members.swap_remove(seat)
+  if is_taken_back { @house.add(seat) }
+  @tell_of(edit mail, seat, "has left")
+  if is_taken_back { @tell_of(edit mail, seat, "(house) has arrived") }
+}

@@ -20,8 +20,8 @@ pub fn Room.show(self, edit mail: Mail, seat: Seat, preface: Str = "") {
 
 // A dancer sees the floor. Anyone else sees only who is here.
 fn Room.view(self, seat: Seat) -> Text {
-  if @game is some(game) and @is_dancing(seat) { return game.screen(seat) }
-  @roll_call(seat, @game is not none)
+  if @game() is some(game) and @is_dancing(seat) { return game.screen(seat) }
+  @roll_call(seat, @game() is not none)
 }
 
 fn Room.roll_call(self, seat: Seat, is_under_way: Bool) -> Text {
@@ -29,8 +29,8 @@ fn Room.roll_call(self, seat: Seat, is_under_way: Bool) -> Text {
   names = present.map(each => each.title() + @badge(each))
   status = if is_under_way {
     "A dance is under way."
-  } else if @deadline is not none and @can_dance() {  // A newcomer may have just put it off.
-    "Last call! The couples who are ready start within {last_call}."
+  } else if @phase is :last_call(_) and @can_dance() {  // A newcomer may have just put it off.
+    "Last call! The couples who are ready start within {last_call_time}."
   } else if @ready_teams().size >= 2 and not @can_dance() {
     "A dance needs a person in a ready couple."
   } else {
@@ -45,4 +45,31 @@ fn Room.roll_call(self, seat: Seat, is_under_way: Bool) -> Text {
 
 fn Room.badge(self, seat: Seat) -> Str {
   if @house.has(seat) { " (house)" } else if @is_ready(seat) { " (ready)" } else { "" }
+}
+
+fn Room.show_dancers(self, edit mail: Mail) {
+  claim every seat, _ in @members { not @is_dancing(seat) or @view(seat) returns _ }
+  claim every guest: GuestId {
+    mail.sent_to(guest)
+      == (old mail).sent_to(guest)
+        + if @seat_of(guest) is some(seat) and @is_dancing(seat) { @view(seat) } else { "" }
+  }
+
+  for seat, _ in @members {
+    invariant every own, _ in @members {
+      _rest.has(own) or not @is_dancing(own) or @view(own) returns _
+    }
+
+    invariant every guest: GuestId {
+      mail.sent_to(guest)
+        == (old mail).sent_to(guest)
+          + if @seat_of(guest) is some(own) and not _rest.has(own) and @is_dancing(own) {
+            @view(own)
+          } else {
+            ""
+          }
+    }
+
+    if @is_dancing(seat) { @show(edit mail, seat) }
+  }
 }

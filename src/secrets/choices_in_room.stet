@@ -2,7 +2,7 @@
 part of room
 
 spec fn Room.differs_only_in_choices(self, other: Room) -> Bool {
-  identical(Room { ..self, game: other.game }, other) and match (@game, other.game) {
+  @differs_only_in_game(other) and match (@game(), other.game()) {
     (some(a), some(b)) => a.differs_only_in_choices(b)
     (none, none) => true
     else => false
@@ -65,12 +65,12 @@ proof fn views_hide_choices(a: Room, b: Room, guest: GuestId) {
   claim a.seat_of(guest) == b.seat_of(guest)
   claim every seat: Seat { a.is_dancing(seat) == b.is_dancing(seat) }
   claim every seat: Seat {
-    a.game?.dance.is_turn_of(seat) == b.game?.dance.is_turn_of(seat)
+    a.game()?.dance.is_turn_of(seat) == b.game()?.dance.is_turn_of(seat)
   }
 
   claim if a.seat_of(guest) is some(seat) { a.view(seat) == b.view(seat) }
 
-  if (a.game, b.game) is (some(one), some(another)) {
+  if (a.game(), b.game()) is (some(one), some(another)) {
     if a.seat_of(guest) is some(seat) and a.is_dancing(seat) {
       game.screens_hide_choices(one, another, seat)
     }

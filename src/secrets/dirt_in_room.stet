@@ -17,7 +17,7 @@ spec fn Twins.have_said_the_same(self) -> Bool {
 }
 
 spec fn Room.looks_like(self, other: Room, tool: Tool) -> Bool {
-  identical(Room { ..self, game: other.game }, other) and match (@game, other.game) {
+  @differs_only_in_game(other) and match (@game(), other.game()) {
     (some(a), some(b)) => a.looks_like(b, tool)
     (none, none) => true
     else => false
@@ -38,8 +38,8 @@ spec fn finished_game(room: Room, mail: Mail, cue: Cue) -> Game? {
 
   if not room.owes_a_beat(cue.now) { return none }
   next = try after_beat(room, mail, cue)
-  if next.room.game is not none { return finished_game(next.room, next.mail, cue) }
-  chosen = try (try room.game).after_house(room.house, cue.chance)
+  if next.room.game() is not none { return finished_game(next.room, next.mail, cue) }
+  chosen = try (try room.game()).after_house(room.house, cue.chance)
   (try chosen.after_beat()).0
 }
 
@@ -52,7 +52,7 @@ spec fn Twins.have_same_totals(self) -> Bool {
 }
 
 spec fn Twins.house_agrees_on_this_beat(self) -> Bool {
-  (some(one), some(another)) = (@a.room.game, @b.room.game) else return true
+  (some(one), some(another)) = (@a.room.game(), @b.room.game()) else return true
   one.has_same_house_steps(another, @a.room.house, @cue.chance)
 }
 
@@ -70,7 +70,7 @@ spec fn Twins.have_same_house_steps(self) -> Bool {
 // The rooms when `advance` has started any new dance, and has yet to play its opening beat.
 spec fn Twins.gathered(self) -> Twins? {
   (a, b) = (try @a.after_dancing(@cue), try @b.after_dancing(@b_cue()))
-  if a.room.game is not none { return none }
+  if a.room.game() is not none { return none }
   Twins {
     ..self,
     a: try after_gathering(a.room, a.mail, @cue),
@@ -122,7 +122,7 @@ proof fn views_hide_dirt(a: Room, b: Room, guest: GuestId, tool: Tool) {
   }
 
   if a.gives_only(guest, tool)
-      and (a.game, b.game, a.seat_of(guest)) is (some(one), some(another), some(seat)) {
+      and (a.game(), b.game(), a.seat_of(guest)) is (some(one), some(another), some(seat)) {
     game.screens_hide_dirt(one, another, seat)
   }
 }
@@ -168,7 +168,8 @@ proof fn beat_hides_dirt(twins: Twins) {
     say_the_same(a, b, twins.guest)
   }
 
-  if (a, b, twins.a.room.game, twins.b.room.game) is (some(x), some(y), some(one), some(another)) {
+  if (a, b, twins.a.room.game(), twins.b.room.game())
+      is (some(x), some(y), some(one), some(another)) {
     (house, chance) = (twins.a.room.house, twins.cue.chance)
     game.house_tells_only_steps(one, another, house, chance, twins.tool)
     if (one.after_house(house, chance), another.after_house(house, chance)) is (some(p), some(q)) {
@@ -207,7 +208,7 @@ proof fn gathering_hides_dirt(twins: Twins) {
   a = after_gathering(twins.a.room, twins.a.mail, twins.cue)
   b = after_gathering(twins.b.room, twins.b.mail, twins.b_cue())
 
-  require twins.differ_only_in_other_dirt(), twins.a.room.game is none
+  require twins.differ_only_in_other_dirt(), twins.a.room.game() is none
 
   claim look_alike(a, b, twins.tool)
   claim a?.room.gives_only(twins.guest, twins.tool) != false
@@ -215,7 +216,7 @@ proof fn gathering_hides_dirt(twins: Twins) {
 
   if (a, b) is (some(x), some(y)) {
     room = twins.a.room
-    if x.room.game is not none {
+    if x.room.game() is not none {
       game.new_games_look_alike(
         room.ready_teams(),
         room.next_leader,
@@ -251,7 +252,7 @@ proof fn advance_hides_dirt(twins: Twins) {
 
   if twins.a.after_dancing(twins.cue) is some(x)
       and twins.b.after_dancing(twins.b_cue()) is some(y)
-      and x.room.game is none {
+      and x.room.game() is none {
     gathering_hides_dirt(Twins { ..twins, a: x, b: y })
   }
 

@@ -13,20 +13,20 @@ proof fn house_seats_ignore_game(
   (a_next, b_next) = (a.after(act, a_cue), b.after(act, b_cue))
 
   require act is :invite(_, _) | :dismiss(_)
-  require identical(Room { ..a.room, game: b.room.game }, b.room)
-  require (a.room.game is none) == (b.room.game is none)
+  require a.room.differs_only_in_game(b.room)
   require every seat: Seat { a.room.is_dancing(seat) == b.room.is_dancing(seat) }
   require a.mail.sent_to(guest) == b.mail.sent_to(guest)
 
   claim say_the_same(a_next, b_next, guest)
   claim if (a_next, b_next) is (some(x), some(y)) {
-    identical(x.room.game, a.room.game) and identical(Room { ..x.room, game: b.room.game }, y.room)
+    identical(x.room.phase, a.room.phase)
+      and identical(Room { ..x.room, phase: b.room.phase }, y.room)
   }
 
   prove a.room.seat_of(guest) == b.room.seat_of(guest)
   prove every seat: Seat { a.room.hears_of(guest, seat) == b.room.hears_of(guest, seat) }
   if act is :invite(seat, team) {
-    rival = if team is none and a.room.game is none {
+    rival = if team is none and a.room.game() is none {
       a.room.rival_to_invite(seat.team)
     } else {
       none
@@ -40,9 +40,9 @@ proof fn house_seats_ignore_game(
 
 // The seat that `join` gives goes only by that, and by which beat it is.
 proof fn seating_ignores_game(a: Room, b: Room, newcomer: GuestId, wish: Wish) {
-  require identical(Room { ..a, game: b.game }, b)
+  require a.differs_only_in_game(b)
   require every seat: Seat { a.is_dancing(seat) == b.is_dancing(seat) }
-  require a.game?.dance.beats_played == b.game?.dance.beats_played
+  require a.game()?.dance.beats_played == b.game()?.dance.beats_played
 
   claim a.free_seat(wish) == b.free_seat(wish)
   claim a.house_seat(newcomer, wish) == b.house_seat(newcomer, wish)
@@ -60,12 +60,14 @@ proof fn joining_ignores_game(
 ) {
   (a_next, b_next) = (a.after(:join(newcomer, wish), a_cue), b.after(:join(newcomer, wish), b_cue))
 
-  require identical(Room { ..a.room, game: b.room.game }, b.room)
+  require a.room.differs_only_in_game(b.room)
   require every seat: Seat { a.room.is_dancing(seat) == b.room.is_dancing(seat) }
-  require a.room.game?.dance.beats_played == b.room.game?.dance.beats_played
+  require a.room.game()?.dance.beats_played == b.room.game()?.dance.beats_played
 
   claim if (a_next, b_next) is (some(x), some(y)) {
-    x.refusal == y.refusal and identical(Room { ..x.room, game: b.room.game }, y.room)
+    x.refusal == y.refusal
+      and x.room.differs_only_in_game(y.room)
+      and identical(y.room.game(), b.room.game())
   }
 
   maps_go_by_entries()
@@ -108,7 +110,7 @@ proof fn due_steps_ignore_other_dirt(twins: Twins) {
   claim twins.have_same_house_steps()
 
   if twins.a.room.owes_a_beat(twins.cue.now)
-      and (twins.a.room.game, twins.b.room.game) is (some(one), some(another)) {
+      and (twins.a.room.game(), twins.b.room.game()) is (some(one), some(another)) {
     game.own_kind_steps_alike(one, another, twins.a.room.house, twins.cue.chance, twins.tool)
     if after_beat(twins.a.room, twins.a.mail, twins.cue) is some(x)
         and after_beat(twins.b.room, twins.b.mail, twins.b_cue()) is some(y) {

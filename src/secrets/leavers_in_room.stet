@@ -4,7 +4,11 @@ part of room
 
 // The tool that a guest has in the dance that's under way, or had when they left it.
 spec fn Room.tool_of(self, guest: GuestId) -> Tool? {
-  if @seat_of(guest) is some(seat) and @is_dancing(seat) { seat.tool } else { @leavers.get(guest) }
+  if @seat_of(guest) is some(seat) and @is_dancing(seat) {
+    seat.tool
+  } else {
+    @cut_ins().leavers.get(guest)
+  }
 }
 
 // Once a guest has had a tool in a dance, no command gives them the other.
@@ -20,7 +24,7 @@ pub proof fn commands_keep_tools(world: World, act: Act, cue: Cue, guest: GuestI
 
 // Nor does any beat, until the dance is over.
 pub proof fn beats_keep_tools(world: World, cue: Cue, guest: GuestId) {
-  claim if after_beat(world.room, world.mail, cue) is some(next) and next.room.game is not none {
+  claim if after_beat(world.room, world.mail, cue) is some(next) and next.room.game() is not none {
     next.room.tool_of(guest) == world.room.tool_of(guest)
   }
 }
@@ -42,10 +46,10 @@ pub proof fn newcomers_name_their_tools(world: World, act: Act, cue: Cue, guest:
 
 // Once a seat has been cut in on, no command empties it, or offers it again on that beat.
 pub proof fn commands_keep_cut_ins(world: World, act: Act, cue: Cue, seat: Seat) {
-  require act is not :advance | :abandon(_), world.room.cut_ins.has(seat)
+  require act is not :advance | :abandon(_), world.room.cut_ins().last_beats.has(seat)
 
   claim if world.after(act, cue) is some(next) {
-    next.room.cut_ins.has(seat)
+    next.room.cut_ins().last_beats.has(seat)
       and next.room.is_taken(seat)
       and (next.room.had_cut_in_this_beat(seat) or not world.room.had_cut_in_this_beat(seat))
   } by {

@@ -52,7 +52,7 @@ fn after_gathering(take room: Room, take mail: Mail, cue: Cue) -> World? {
 }
 
 spec fn Room.owes_a_beat(self, now: MonotonicTime) -> Bool {
-  @game is not none and not @is_waiting(now)
+  @game() is not none and not @is_waiting(now)
 }
 
 spec fn after_beats(room: Room, mail: Mail, cue: Cue) -> World? {
@@ -66,7 +66,7 @@ spec fn after_beats(room: Room, mail: Mail, cue: Cue) -> World? {
 }
 
 spec fn Room.is_deserted(self) -> Bool {
-  @game is not none and every seat, _ in @members { not @is_dancing(seat) }
+  @game() is not none and every seat, _ in @members { not @is_dancing(seat) }
 }
 
 spec fn World.after_dancing(self, cue: Cue) -> World? {
@@ -79,7 +79,7 @@ spec fn World.after_dancing(self, cue: Cue) -> World? {
 
 spec fn World.after_advancing(self, cue: Cue) -> World? {
   next = try @after_dancing(cue)
-  if next.room.game is not none { return next }
+  if next.room.game() is not none { return next }
   gathered = try after_gathering(next.room, next.mail, cue)
   after_beats(gathered.room, gathered.mail, cue)
 }
@@ -90,6 +90,14 @@ proof fn advances_in_stages(world: World, cue: Cue) {
   }
 
   unfold Room.advance
+}
+
+// Whether two rooms are the same, but perhaps for the game that both have under way.
+spec fn Room.differs_only_in_game(self, other: Room) -> Bool {
+  identical(Room { ..self, phase: other.phase }, other) and match (@phase, other.phase) {
+    (:dancing(a), :dancing(b)) => identical(Round { ..a, game: b.game }, b)
+    else => identical(@phase, other.phase)
+  }
 }
 
 spec fn say_the_same(a: World?, b: World?, guest: GuestId) -> Bool {

@@ -29,10 +29,18 @@ spec fn Room.has_person_ready(self) -> Bool {
   any seat, member in @members { member.is_ready and @is_ready(seat.partner()) }
 }
 
+// What a room lacks for a dance.
+type Lack = two_couples | person
+
+fn Room.lack(self) -> Lack? {
+  if @ready_teams().size < 2 { return :two_couples }
+  if @members.any((seat, _) => @is_in_ready_couple(seat)) { none } else { :person }
+}
+
 pub fn Room.can_dance(self) -> Bool {
   claim result == (@ready_teams().size >= 2 and @has_person_ready())
 
-  @ready_teams().size >= 2 and @members.any((seat, _) => @is_in_ready_couple(seat))
+  @lack() is none
 }
 
 fn Room.gather(edit self, edit mail: Mail, cue: Cue) {

@@ -21,30 +21,42 @@ pub fn Room.show(self, edit mail: Mail, seat: Seat, preface: Str = "") {
 // A dancer sees the floor. Anyone else sees only who is here.
 fn Room.view(self, seat: Seat) -> Text {
   if @game() is some(game) and @is_dancing(seat) { return game.screen(seat) }
-  @roll_call(seat, @game() is not none)
+  @roll_call() + @status() + @hints(seat)
 }
 
-fn Room.roll_call(self, seat: Seat, is_under_way: Bool) -> Text {
-  present = all_seats().filter(each => @is_taken(each))
-  names = present.map(each => each.title() + @badge(each))
-  status = if is_under_way {
-    "A dance is under way."
-  } else if @phase is :last_call(_) and @can_dance() {  // A newcomer may have just put it off.
-    "Last call! The couples who are ready start within {last_call_time}."
-  } else if @ready_teams().size >= 2 and not @can_dance() {
-    "A dance needs a person in a ready couple."
-  } else {
-    "A dance needs two couples who are ready."
-  }
-
-  prompt = if @is_ready(seat) { "" } else { "> Say ready to be in the next dance.\n" }
-  is_short = Team.all.count(team => @seats_taken(team) == 2) < 2 or not @is_taken(seat.partner())
-  hint = if is_short and not is_under_way { "> Short of dancers? Say invite.\n" } else { "" }
-  "Here: {names.join(", ")}.\n{status}\n{prompt}{hint}"
+fn Room.roll_call(self) -> Text {
+  present = all_seats().filter(seat => @is_taken(seat))
+  "Here: {present.map(seat => seat.title() + @badge(seat)).join(", ")}.\n"
 }
 
 fn Room.badge(self, seat: Seat) -> Str {
   if @house.has(seat) { " (house)" } else if @is_ready(seat) { " (ready)" } else { "" }
+}
+
+// What the room is waiting for. A view may be drawn just before the phase catches up with the
+// seats: a newcomer's can come in a last call that's about to be put off, and the one that closes a
+// dance can come when nothing is lacking for the next.
+fn Room.status(self) -> Text {
+  match (@phase, @lack()) {
+    (:dancing(_), _) => "A dance is under way.\n"
+    (:last_call(_), none) => "Last call! The couples who are ready start within {last_call_time}.\n"
+    (_, some(:person)) => "A dance needs a person in a ready couple.\n"
+    (_, some(:two_couples)) | (:gathering, none) => "A dance needs two couples who are ready.\n"
+  }
+}
+
+fn Room.hints(self, seat: Seat) -> Text {
+  var hints = ""
+  if not @is_ready(seat) { hints.add("> Say ready to be in the next dance.\n") }
+  if @phase is not :dancing(_) and @is_short_of_dancers(seat) {
+    hints.add("> Short of dancers? Say invite.\n")
+  }
+
+  hints
+}
+
+fn Room.is_short_of_dancers(self, seat: Seat) -> Bool {
+  Team.all.count(team => @seats_taken(team) == 2) < 2 or not @is_taken(seat.partner())
 }
 
 fn Room.show_dancers(self, edit mail: Mail) {

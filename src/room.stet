@@ -1,8 +1,8 @@
 // One ballroom and the players in it. It uses no ports: what it has to say goes into a Mail.
 part room/seating, room/cutting_in, room/house_seats, room/gathering, room/beats
-part room/views, room/announcements
+part room/views, room/announcements, room/cutting_in_proofs
 part secrets/worlds, secrets/dirt_in_room, secrets/choices_in_room, secrets/house_in_room
-part secrets/leavers_in_room
+part secrets/seats_in_room, secrets/tools_in_room
 
 import ./dance { Dance }
 import ./game { Game, Seeds }

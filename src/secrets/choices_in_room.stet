@@ -36,7 +36,8 @@ pub proof fn choosing_tells_nothing(
   views_hide_choices(a.room, b.room, guest)
 }
 
-// And it goes on looking the same, whatever anyone does, until the beat is played.
+// Rooms that differ only in unplayed steps tell a guest the same, whatever anyone does, until the
+// beat is played.
 pub proof fn choices_stay_hidden(a: World, b: World, act: Act, cue: Cue, guest: GuestId) {
   require a.room.differs_only_in_choices(b.room), a.mail.sent_to(guest) == b.mail.sent_to(guest)
   require act is not :advance or a.room.is_waiting(cue.now)

@@ -178,7 +178,7 @@ proof fn beat_hides_dirt(twins: Twins) {
 
     // If this beat is the last, its games are the ones whose totals are compared.
     unfold finished_game(twins.a.room, twins.a.mail, twins.cue)
-    unfold finished_game(twins.b.room, twins.b.mail, twins.b_cue())  // The twin is no different.
+    unfold finished_game(twins.b.room, twins.b.mail, twins.b_cue())
     views_hide_dirt(x.room, y.room, twins.guest, twins.tool)
   }
 }
@@ -258,10 +258,9 @@ proof fn advance_hides_dirt(twins: Twins) {
 
   if twins.gathered() is some(next) {
     // With no dance under way, the opening beats are the last stage in both rooms.
-    prove a is none or identical(a, after_beats(next.a.room, next.a.mail, twins.cue))
+    prove (a is none or identical(a, after_beats(next.a.room, next.a.mail, twins.cue)))
+      and (b is none or identical(b, after_beats(next.b.room, next.b.mail, twins.b_cue())))
 
-    // The twin is no different.
-    prove b is none or identical(b, after_beats(next.b.room, next.b.mail, twins.b_cue()))
     due_beats_hide_dirt(next)
   }
 }

@@ -31,6 +31,8 @@ pub fn Game.after_house(self, seats: Set<Seat>, chance: u64) -> Game? {
   game
 }
 
+// `house_steps`, as an optional that a proof sees as none if the call panics. A spec function can't
+// suppose that its calls return, as a claim can.
 fn Game.steps_of(self, seats: Set<Seat>, chance: u64) -> List<(Seat, Step)>? {
   @house_steps(seats, chance)
 }
@@ -49,7 +51,7 @@ pub proof fn house_tells_only_steps(a: Game, b: Game, seats: Set<Seat>, chance: 
   }
 }
 
-// Only a house dancer with the other tool can tell such games apart.
+// House dancers choose the same steps in two games that differ only in the other tool's dirt.
 pub proof fn own_kind_steps_alike(a: Game, b: Game, seats: Set<Seat>, chance: u64, tool: Tool) {
   require a.looks_like(b, tool)
   require every seat in seats { seat.tool == tool }

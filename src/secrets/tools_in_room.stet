@@ -1,5 +1,4 @@
-// Proves that nobody gets to see both kinds of a floor's dirt by changing seats, or gets to
-// wreck a dance by cutting in and leaving.
+// Proves that nobody gets to see both kinds of a floor's dirt by changing seats.
 part of room
 
 // The tool that a guest has in the dance that's under way, or had when they left it.
@@ -22,15 +21,15 @@ pub proof fn commands_keep_tools(world: World, act: Act, cue: Cue, guest: GuestI
   }
 }
 
-// Nor does any beat, until the dance is over.
+// No beat changes the tool that a guest has had in a dance, until that dance is over.
 pub proof fn beats_keep_tools(world: World, cue: Cue, guest: GuestId) {
   claim if after_beat(world.room, world.mail, cue) is some(next) and next.room.game() is not none {
     next.room.tool_of(guest) == world.room.tool_of(guest)
   }
 }
 
-// A guest may be a leaver on a new connection. So no command brings anyone into a dance, except
-// their own `join` that names the tool.
+// No command brings anyone into a dance, except their own `join` that names the tool. That matters
+// because a newcomer may be a leaver on a new connection.
 pub proof fn newcomers_name_their_tools(world: World, act: Act, cue: Cue, guest: GuestId) {
   require act is not :advance
 
@@ -39,19 +38,6 @@ pub proof fn newcomers_name_their_tools(world: World, act: Act, cue: Cue, guest:
       and next.room.is_dancing(seat)
       and world.room.seat_of(guest) != seat {
     act is :join(newcomer, wish) and newcomer == guest and wish.tool == seat.tool
-  } by {
-    cases act
-  }
-}
-
-// Once a seat has been cut in on, no command empties it, or offers it again on that beat.
-pub proof fn commands_keep_cut_ins(world: World, act: Act, cue: Cue, seat: Seat) {
-  require act is not :advance | :abandon(_), world.room.cut_ins().last_beats.has(seat)
-
-  claim if world.after(act, cue) is some(next) {
-    next.room.cut_ins().last_beats.has(seat)
-      and next.room.is_taken(seat)
-      and (next.room.had_cut_in_this_beat(seat) or not world.room.had_cut_in_this_beat(seat))
   } by {
     cases act
   }

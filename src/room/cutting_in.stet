@@ -31,6 +31,8 @@ fn Room.goes_back_to_house(self, seat: Seat) -> Bool {
 }
 
 fn Room.note_arrival(edit self, seat: Seat) {
+  proved require @members.has(seat)
+
   if @is_dancing(seat) and edit @phase is :dancing(round) {
     round.cut_ins.last_beats[seat] = round.game.dance.beats_played
   }

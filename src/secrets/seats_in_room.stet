@@ -49,6 +49,22 @@ proof fn seating_ignores_game(a: Room, b: Room, newcomer: GuestId, wish: Wish) {
   claim a.free_seat(wish) == b.free_seat(wish)
   claim a.house_seat(newcomer, wish) == b.house_seat(newcomer, wish)
   claim a.why_no_seat(newcomer, wish) == b.why_no_seat(newcomer, wish)
+
+  filter_same(
+    all_seats(),
+    seat => wish.allows(seat) and not a.is_taken(seat) and not a.is_dancing(seat),
+    seat => wish.allows(seat) and not b.is_taken(seat) and not b.is_dancing(seat),
+  )
+  prove every seat: Seat {
+    a.cut_in_refusal(newcomer, wish, seat) == b.cut_in_refusal(newcomer, wish, seat)
+  }
+
+  prove identical(a.house_seats_for(wish), b.house_seats_for(wish))
+  filter_same(
+    a.house_seats_for(wish),
+    seat => a.cut_in_refusal(newcomer, wish, seat) is none,
+    seat => b.cut_in_refusal(newcomer, wish, seat) is none,
+  )
 }
 
 // `join` gives the same refusal, or makes the same change, in two rooms whose games have the same

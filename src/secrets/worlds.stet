@@ -90,6 +90,9 @@ proof fn advances_in_stages(world: World, cue: Cue) {
   }
 
   unfold Room.advance
+  if world.after(:advance, cue) is not none {
+    prove world.after_dancing(cue) is not none by { cases world.room.is_deserted() }
+  }
 }
 
 // Whether two rooms are the same, but perhaps for the game that both have under way.

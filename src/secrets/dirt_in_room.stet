@@ -106,7 +106,6 @@ pub proof fn dirt_stays_hidden(twins: Twins, act: Act) {
   } else if act is :join(newcomer, wish) {
     joining_hides_dirt(twins, newcomer, wish)
   } else if act is :invite(_, _) | :dismiss(_) {
-    views_hide_dirt(twins.a.room, twins.b.room, twins.guest, twins.tool)
     house_seats_ignore_game(twins.a, twins.b, act, twins.cue, twins.b_cue(), twins.guest)
   } else {
     commands_hide_dirt(twins, act)
@@ -178,7 +177,6 @@ proof fn beat_hides_dirt(twins: Twins) {
 
     // If this beat is the last, its games are the ones whose totals are compared.
     unfold finished_game(twins.a.room, twins.a.mail, twins.cue)
-    unfold finished_game(twins.b.room, twins.b.mail, twins.b_cue())
     views_hide_dirt(x.room, y.room, twins.guest, twins.tool)
   }
 }

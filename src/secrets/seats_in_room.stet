@@ -24,7 +24,6 @@ proof fn house_seats_ignore_game(
       and identical(Room { ..x.room, phase: b.room.phase }, y.room)
   }
 
-  prove a.room.seat_of(guest) == b.room.seat_of(guest)
   prove every seat: Seat { a.room.hears_of(guest, seat) == b.room.hears_of(guest, seat) }
   if act is :invite(seat, team) {
     rival = if team is none and a.room.game() is none {

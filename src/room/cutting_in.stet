@@ -1,5 +1,5 @@
-// The rules of cutting in on a dance that's under way. Outside a dance, a house dancer gives way to
-// anyone.
+// The rules of cutting in on a dance that's under way. Only a house dancer's seat can be cut in on,
+// since an empty one in a dance is closed. Outside a dance, a house dancer gives way to anyone.
 part of room
 
 // What those rules have to remember of one dance.

@@ -49,6 +49,7 @@ proof fn seating_ignores_game(a: Room, b: Room, newcomer: GuestId, wish: Wish) {
   claim a.house_seat(newcomer, wish) == b.house_seat(newcomer, wish)
   claim a.why_no_seat(newcomer, wish) == b.why_no_seat(newcomer, wish)
 
+  // The empty seats that are open are the same, and so are the house's that give way.
   filter_same(
     all_seats(),
     seat => wish.allows(seat) and not a.is_taken(seat) and not a.is_dancing(seat),

@@ -62,6 +62,7 @@ These are the ones that neither SPEC.md nor README.md gives.
 - A beat is played as soon as everyone with a say has chosen, or when its time is up. A couple whose
   step is missing stays put.
 - A choice is final. One that's out of turn is refused.
+- If a fault in the server stops a dance, there's no score. The room is told, in news that's paced.
 - Partners who stumble stay where they were. Once the beat is over, the room is told what each chose.
 
 ### Leaving a dance, and cutting in
